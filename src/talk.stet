@@ -1,0 +1,87 @@
+// Handles one connection: it asks for a name, and then reads commands and sends what's waiting.
+import net
+import shared_state
+import tasks
+import server/listener
+import ./lobby { Name, Shared }
+
+const max_line_size = 256
+
+pub const options: listener.Options = listener.Options {
+  shutdown_timeout: 4s,
+  read_timeout: 60s,
+  files_per_connection: 0,
+  memory_per_connection: 3 * lobby.max_outbox_size,
+  limits: tasks.Limits { cpu: :per_slice(10s), memory: 4 << 20 },
+}
+
+// However a connection ends, even in a panic, dropping this takes its player out of the lobby.
+unique type Presence { player: Text } cleanup depart(player)
+
+fn depart(player: Str) {
+  shared_state.change(Shared, (state, _) => state.depart(player))
+}
+
+pub fn handle_connection(edit connection: listener.Connection) {
+  presence = sign_in(edit connection) else return
+  player = presence.player
+  connection.idle_timeout = forever  // A player may wait a long time for friends to come.
+  tell(player, "Hello, {player}.")
+
+  loop {
+    outbox = shared_state.change(Shared, (state, _) => state.take_outbox(presence.player))
+    connection.send(outbox.text)
+    if outbox.has_overflowed {
+      return connection.send("You fell too far behind. Goodbye.\n")
+    }
+
+    connection.mark_idle()
+    line = connection.read_line_or(
+      max_line_size,
+      lobby.output_added.derive_from_text(player),
+      () => shared_state.read(Shared, state => state.has_output(player)),
+    ) else continue
+
+    match line.utf8_lossy().lower_ascii().words().list() {
+      [] => {}
+      ["quit"] => return connection.send("Goodbye.\n")
+      else => tell(player, "That isn't a command.")
+    }
+  }
+}
+
+fn sign_in(edit connection: listener.Connection) -> Presence? {
+  connection.send("Welcome to the Switchback Railway. What's your name?\n")
+  loop {
+    connection.mark_idle()
+    line = connection.read_line(max_line_size).utf8_lossy()
+
+    // This closes the connection, since the client may be speaking some other protocol.
+    player = Name.of(line.trim().lower_ascii()) else {
+      connection.send("A name is 1 to 16 letters or digits. Goodbye.\n")
+      return none
+    }
+
+    if shared_state.change(Shared, (state, _) => state.arrive(player)) {
+      return Presence { player }
+    }
+
+    connection.send("That name is taken. Try another.\n")
+  }
+}
+
+fn tell(player: Str, message: Str) {
+  shared_state.change(Shared, (state, tx) => state.tell(edit tx, player, message))
+}
+
+pub fn send_goodbye(socket: net.Conn, reason: listener.EndReason) {
+  message = match reason {
+    :full => "The server is full."
+    :draining => "The server is shutting down."
+    :idle => "You took too long."
+    :too_long => "That line is too long."
+    :stopped(_) | :closed | :aborted => return
+  }
+
+  _ = Net.write(socket, "{message} Goodbye.\n")
+}
