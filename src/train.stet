@@ -1,0 +1,92 @@
+// One train, and what it can do by itself. The railway decides whether the track is clear for it.
+import ./track { DeadEnd, Lane, Place, Side, Slope, Span, place_at, reach, village_columns }
+
+pub type Fare = Int where 1 <= it <= 100  // in soles
+
+pub data Wagon { id: Int, destination: Slope, fare: Fare }
+
+pub type Vehicle = engine | wagon(Wagon)
+
+// A switchback never turns a train around. So `vehicles` is always listed from west to east, one
+// to a column, and reversing only changes `heading`, which is the end that leads.
+pub type Train {
+  pub readonly slope: Slope,
+  pub readonly lane: Lane,
+  pub readonly heading: Side,
+  pub readonly west_column: Int,
+  pub readonly vehicles: List<Vehicle>,
+}
+  claim @vehicles.count(vehicle => vehicle is :engine) == 1
+  // No train runs off the end of the track.
+  claim reach(@slope).first <= @west_column
+  claim @west_column + @vehicles.size - 1 <= reach(@slope).last
+
+// An engine with one wagon behind it, on the main line of a village.
+pub fn Train.new(slope: Slope, heading: Side, wagon: Wagon) -> Train {
+  vehicles: List<Vehicle> = match heading {
+    :west => [:engine, :wagon(wagon)]
+    :east => [:wagon(wagon), :engine]
+  }
+
+  west_column = if heading is :east { village_columns.first } else { village_columns.last - 1 }
+  Train { slope, lane: :main, heading, west_column, vehicles }
+}
+
+pub fn Train.columns(self) -> Span {
+  Span { first: @west_column, last: @west_column + @vehicles.size - 1 }
+}
+
+pub fn Train.covers(self, place: Place) -> Bool {
+  @columns().has(place.column) and place_at(@slope, @lane, place.column) == place
+}
+
+// A train can't change lanes while any of it is between a village's points.
+pub fn Train.may_take(self, lane: Lane) -> Bool {
+  lane == @lane or @columns().last < village_columns.first or @west_column > village_columns.last
+}
+
+// The length of track that's `distance` lengths past one end of the train.
+pub fn Train.place_beyond(self, side: Side, lane: Lane, distance: Int) -> Place? {
+  place_at(@slope, lane, @columns().end(side) + distance * side.step)
+}
+
+pub fn Train.advance(edit self, lane: Lane, distance: Size) {
+  proved require @may_take(lane)
+  proved require @place_beyond(@heading, lane, distance) is not none
+
+  @lane = lane
+  @west_column += distance * @heading.step
+}
+
+pub fn Train.change_ends(edit self) { @heading = @heading.opposite() }
+
+pub spec fn is_all_in_dead_end(train: Train) -> Bool {
+  every place: Place {
+    if train.covers(place) { place.track is :dead_end(_) }
+  }
+}
+
+// The dead end that holds all of this train, if there is one.
+pub fn Train.dead_end(self) -> DeadEnd? {
+  claim (result is not none) == is_all_in_dead_end(self)
+
+  if @west_column > track.slope_columns.last { return track.dead_end_at(@slope, :east) }
+  if @columns().last < track.slope_columns.first { return track.dead_end_at(@slope, :west) }
+
+  spec column_on_slope = max(@west_column, track.slope_columns.first)
+  prove place_at(@slope, @lane, column_on_slope) is some(place)
+    and @covers(place)
+    and place.track is not :dead_end(_)
+  none
+}
+
+// Sets the points for the dead end's other slope, and makes the end that's nearer to them lead.
+// Returns false unless the whole train is in a dead end.
+pub fn Train.change_slope(edit self) -> Bool {
+  claim every place: Place { @covers(place) == (old self).covers(place) }
+
+  dead_end = @dead_end() else return false
+  @slope = if @slope == dead_end.below { dead_end.above } else { dead_end.below }
+  @heading = dead_end.side.opposite()
+  true
+}
