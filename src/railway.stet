@@ -1,13 +1,17 @@
 // Everything that's on the line, and how an order changes it.
-import ./orders { Distance, Order }
-import ./track { Lane, Place, Slope, village_columns }
-import ./train { Train, Wagon }
+import ./orders { Distance, End, Order }
+import ./track { Lane, Place, Side, Slope, village_columns }
+import ./train { Fare, Train, Vehicle, Wagon }
 
 // The number on a player's engine.
 pub type Engine = Int where 1 <= it <= 4
 
+pub data Delivery { wagon: Wagon, engine: Engine, place: Place }
+
 pub type Railway {
   pub readonly trains: Map<Engine, Train> = Map(),
+  pub readonly loose: Map<Place, Wagon> = Map(),  // wagons that have no engine
+  pub readonly deliveries: List<Delivery> = [],
   pub readonly next_wagon_id: Int = 0,
 }
   // No two vehicles share a length of track.
@@ -18,8 +22,22 @@ pub type Railway {
       }
     }
   }
+  claim every _, train in @trains {
+    every place, _ in @loose { not train.covers(place) }
+  }
+  // Each wagon that was ever made is in just one train, or is loose, or was delivered just once.
+  claim @next_wagon_id >= 0
+  claim every id: Int {
+    @trains.values().sum(train => train.vehicles.count(vehicle => is_wagon(vehicle, id)))
+        + @loose.values().count(wagon => wagon.id == id)
+        + @deliveries.count(delivery => delivery.wagon.id == id)
+      == if 0 <= id < @next_wagon_id { 1 } else { 0 }
+  }
+  claim every delivery in @deliveries { delivery.place.village() == delivery.wagon.destination }
 
-pub type Obstacle = buffers | train(Engine)
+spec fn is_wagon(vehicle: Vehicle, id: Int) -> Bool { vehicle is :wagon(wagon) and wagon.id == id }
+
+pub type Obstacle = buffers | train(Engine) | wagon
 
 // What came of an order.
 pub type Outcome =
@@ -28,10 +46,15 @@ pub type Outcome =
   | changed_ends
   | changed_slope(Slope)
   | not_in_dead_end
+  | collected(Wagon)
+  | nothing_to_collect
+  | dropped(Wagon)
+  | delivered(Wagon)
+  | nothing_to_drop
   | waited
 
 pub spec fn is_clear(railway: Railway, place: Place) -> Bool {
-  every _, train in railway.trains { not train.covers(place) }
+  not railway.loose.has(place) and every _, train in railway.trains { not train.covers(place) }
 }
 
 // `none` stands for a place beyond the buffers.
@@ -39,6 +62,7 @@ fn Railway.obstacle_at(self, spot: Place?) -> Obstacle? {
   claim (result is none) == (spot is some(place) and is_clear(self, place))
 
   place = spot else return :buffers
+  if @loose.has(place) { return :wagon }
   for engine, train in @trains {
     if train.covers(place) { return :train(engine) }
   }
@@ -47,19 +71,35 @@ fn Railway.obstacle_at(self, spot: Place?) -> Obstacle? {
 }
 
 // Puts a train with one wagon in an empty village, facing the way that leads to the wagon's own.
-pub fn Railway.add_train(
-  edit self,
-  engine: Engine,
-  slope: Slope,
-  destination: Slope,
-  fare: train.Fare,
-) {
+pub fn Railway.add_train(edit self, engine: Engine, slope: Slope, destination: Slope, fare: Fare) {
   require not @trains.has(engine), @trains.all((_, other) => other.slope != slope)
+  require @loose.all((place, _) => place.track != :main(slope))
 
   is_uphill = Int(destination) > Int(slope)
   heading: track.Side = if is_uphill == (Int(slope) % 2 == 0) { :east } else { :west }
   @trains[engine] = Train(slope, heading, Wagon { id: @next_wagon_id, destination, fare })
   @next_wagon_id += 1
+}
+
+// Puts a new wagon in the middle of a village's siding.
+pub fn Railway.add_wagon(edit self, slope: Slope, destination: Slope, fare: Fare) {
+  require @is_siding_empty(slope)
+
+  place = Place { track: :siding(slope), column: village_columns.first + 1 }
+  @loose[place] = Wagon { id: @next_wagon_id, destination, fare }
+  @next_wagon_id += 1
+}
+
+pub fn Railway.is_siding_empty(self, slope: Slope) -> Bool {
+  for column in village_columns.first..village_columns.last + 1 {
+    if @obstacle_at(Place { track: :siding(slope), column }) is not none { return false }
+  }
+
+  true
+}
+
+pub fn Railway.earnings(self, engine: Engine) -> Int {
+  @deliveries.sum(delivery => if delivery.engine == engine { Int(delivery.wagon.fare) } else { 0 })
 }
 
 pub fn Railway.carry_out(edit self, engine: Engine, order: Order) -> Outcome {
@@ -72,6 +112,12 @@ pub fn Railway.carry_out(edit self, engine: Engine, order: Order) -> Outcome {
 
   claim @trains.has(engine)
   claim obeys_slope_rule((old @trains)[engine], order, @trains[engine])
+  claim obeys_coupling_rule((old @trains)[engine], order, result, @trains[engine])
+  claim every payee: Engine {
+    @earnings(payee)
+      == (old self).earnings(payee)
+        + if payee == engine { pay_due((old @trains)[engine], order) } else { 0 }
+  }
 
   match order {
     :go(distance) => @run(engine, :main, distance)
@@ -88,6 +134,8 @@ pub fn Railway.carry_out(edit self, engine: Engine, order: Order) -> Outcome {
       edit train = @trains[engine]
       if train.change_slope() { :changed_slope(train.slope) } else { :not_in_dead_end }
     }
+    :collect(end) => @collect(engine, end)
+    :drop(end) => @drop(engine, end)
     :wait => :waited
   }
 }
@@ -101,6 +149,33 @@ spec fn obeys_slope_rule(before: Train, order: Order, after: Train) -> Bool {
   } else {
     after.slope == before.slope
   }
+}
+
+// A train's vehicles keep their order. One wagon may come or go, at the end that was named.
+spec fn obeys_coupling_rule(before: Train, order: Order, outcome: Outcome, after: Train) -> Bool {
+  match outcome {
+    :collected(wagon) =>
+      order is :collect(end) and is_extended(before, before.side_of(end), wagon, after)
+    :dropped(wagon) | :delivered(wagon) =>
+      order is :drop(end) and is_extended(after, before.side_of(end), wagon, before)
+    else => after.vehicles == before.vehicles
+  }
+}
+
+spec fn is_extended(short: Train, side: Side, wagon: Wagon, long: Train) -> Bool {
+  match side {
+    :west => long.vehicles == [Vehicle.wagon(wagon)] + short.vehicles
+    :east => long.vehicles == short.vehicles + [Vehicle.wagon(wagon)]
+  }
+}
+
+// Dropping a wagon in its own village earns its fare, and nothing else earns anything.
+spec fn pay_due(train: Train, order: Order) -> Int {
+  :drop(end) = order else return 0
+  side = train.side_of(end)
+  :wagon(wagon) = train.vehicle_at(side) else return 0
+  is_there = train.slope == wagon.destination and village_columns.has(train.columns().end(side))
+  if is_there { wagon.fare } else { 0 }
 }
 
 fn distance_to_end_of_siding(train: Train) -> Distance? {
@@ -149,5 +224,41 @@ spec fn is_path_clear(railway: Railway, before: Train, after: Train) -> Bool {
         or before.columns().last < column <= after.columns().last {
       track.place_at(after.slope, after.lane, column) is some(place) and is_clear(railway, place)
     }
+  }
+}
+
+// At a village's points there may be a wagon on each lane, and then the siding's is taken.
+fn Railway.collect(edit self, engine: Engine, end: End) -> Outcome {
+  require @trains.has(engine)
+
+  train = @trains[engine]
+  side = train.side_of(end)
+  lane: Lane = if @loose_beyond(train, side, :siding) is none { :main } else { :siding }
+  place = @loose_beyond(train, side, lane) else return :nothing_to_collect
+  wagon = @loose.swap_remove(place) else panic("the wagon was just found")
+  @trains[engine].couple(side, lane, wagon)
+  :collected(wagon)
+}
+
+// Where a loose wagon touches this end of the train by way of this lane, if one does.
+fn Railway.loose_beyond(self, train: Train, side: Side, lane: Lane) -> Place? {
+  place = try train.place_beyond(side, lane, 1)
+  if train.may_take(lane) and @loose.has(place) { place } else { none }
+}
+
+fn Railway.drop(edit self, engine: Engine, end: End) -> Outcome {
+  require @trains.has(engine)
+
+  train = @trains[engine]
+  side = train.side_of(end)
+  :wagon(wagon) = train.vehicle_at(side) else return :nothing_to_drop
+  place = train.place_of_end(side)
+  @trains[engine].uncouple(side)
+  if place.village() == wagon.destination {
+    @deliveries.push(Delivery { wagon, engine, place })
+    :delivered(wagon)
+  } else {
+    @loose[place] = wagon
+    :dropped(wagon)
   }
 }

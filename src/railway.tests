@@ -65,3 +65,70 @@ test "a train that's past the points can't hop into the siding" {
   expect railway.carry_out(1, :siding(none)) == :no_siding_ahead
   expect railway.carry_out(1, :siding(3)) == :ran(0, :train(2))
 }
+
+// The train from west to east: E is the engine, and a letter is a wagon's destination.
+fn Railway.makeup(self, engine: Engine) -> Text {
+  @trains[engine].vehicles
+    .map(vehicle => if vehicle is :wagon(wagon) { wagon.destination.letter } else { "E" })
+    .join("")
+}
+
+test "a wagon is paid for in its own village, on either lane" {
+  var railway = two_trains()
+  railway.obey(2, [:change_ends, :go(none)])
+  railway.obey(1, [:go(none), :change_slope, each(Order.go(6), Order.siding(6))])
+
+  // The wagon leads now, and has just reached the village.
+  expect railway.carry_out(1, :drop(:rear)) == :nothing_to_drop
+  expect railway.carry_out(1, :drop(:front)) is :delivered(_)
+  expect railway.carry_out(1, :collect(:front)) == :nothing_to_collect
+  expect (railway.earnings(1), railway.earnings(2)) == (20, 0)
+}
+
+test "a wagon that's dropped short of its village, or in another, stays and blocks the line" {
+  var railway = two_trains()
+  railway.obey(1, [:go(none), :change_slope, :go(5)])
+  expect railway.carry_out(1, :drop(:front)) is :dropped(_)
+  expect railway.carry_out(1, :go(none)) == :ran(0, :wagon)
+  expect railway.carry_out(2, :drop(:rear)) is :dropped(_)
+  expect (railway.earnings(1), railway.earnings(2), railway.loose.size) == (0, 0, 2)
+}
+
+test "a rival can collect a dropped wagon, but not a coupled one" {
+  var railway = two_trains()
+  railway.obey(1, [:go(none), :change_slope, :go(5)])
+  railway.obey(2, [:go(none)])
+  expect railway.carry_out(2, :collect(:front)) == :nothing_to_collect
+  railway.obey(1, [:drop(:front)])
+  expect railway.carry_out(2, :collect(:rear)) == :nothing_to_collect
+  expect railway.carry_out(2, :collect(:front)) is :collected(_)
+  expect (railway.makeup(1), railway.makeup(2)) == ("E", "cEa")
+  expect railway.carry_out(1, :collect(:front)) == :nothing_to_collect
+}
+
+test "a wagon in the siding can't be collected from the main line" {
+  var railway = two_trains()
+  railway.add_wagon(:belen, :espinar, 40)
+  railway.obey(1, [:change_ends, :go(1)])
+  expect railway.carry_out(1, :collect(:rear)) == :nothing_to_collect
+  railway.obey(1, [:go(1), :change_ends])
+  expect railway.carry_out(1, :siding(none)) == :ran(1, :wagon)
+  expect railway.carry_out(1, :collect(:front)) is :collected(_)
+  expect railway.makeup(1) == "eEc"
+  expect not railway.is_siding_empty(:belen)
+}
+
+test "a train that's longer than the dead end can't change slopes there" {
+  var railway = two_trains()
+  railway.obey(1, [:go(3), :change_ends])
+  for _ in 0..2 {
+    railway.add_wagon(:belen, :arani, 20)
+    railway.obey(1, [:siding(none), :collect(:front), :change_ends, :go(2), :change_ends])
+  }
+
+  expect railway.makeup(1) == "Ecaa"
+  railway.obey(1, [:go(none)])
+  expect railway.carry_out(1, :change_slope) == :not_in_dead_end
+  railway.obey(1, [:change_ends, :go(none)])
+  expect railway.carry_out(1, :change_slope) == :changed_slope(:chicla)
+}

@@ -1,4 +1,5 @@
 // One train, and what it can do by itself. The railway decides whether the track is clear for it.
+import ./orders { End }
 import ./track { DeadEnd, Lane, Place, Side, Slope, Span, place_at, reach, village_columns }
 
 pub type Fare = Int where 1 <= it <= 100  // in soles
@@ -89,4 +90,55 @@ pub fn Train.change_slope(edit self) -> Bool {
   @slope = if @slope == dead_end.below { dead_end.above } else { dead_end.below }
   @heading = dead_end.side.opposite()
   true
+}
+
+pub fn Train.side_of(self, end: End) -> Side {
+  if end is :front { @heading } else { @heading.opposite() }
+}
+
+pub fn Train.vehicle_at(self, side: Side) -> Vehicle {
+  if side is :west { @vehicles[0] } else { @vehicles[@vehicles.size - 1] }
+}
+
+pub fn Train.place_of(self, index: Int) -> Place {
+  require 0 <= index < @vehicles.size
+
+  place_at(@slope, @lane, @west_column + index) else panic("a train is always on the track")
+}
+
+pub fn Train.place_of_end(self, side: Side) -> Place {
+  @place_of(if side is :west { 0 } else { @vehicles.size - 1 })
+}
+
+// Couples a wagon that stands just past one end, on this lane.
+pub fn Train.couple(edit self, side: Side, lane: Lane, wagon: Wagon) {
+  proved require @may_take(lane)
+  proved require @place_beyond(side, lane, 1) is not none
+  claim every place: Place {
+    @covers(place) == ((old self).covers(place) or (old self).place_beyond(side, lane, 1) == place)
+  }
+
+  @lane = lane
+  match side {
+    :west => {
+      @vehicles.insert(0, :wagon(wagon))
+      @west_column -= 1
+    }
+    :east => @vehicles.push(:wagon(wagon))
+  }
+}
+
+pub fn Train.uncouple(edit self, side: Side) {
+  proved require @vehicle_at(side) is :wagon(_)
+  claim every place: Place {
+    @covers(place) == ((old self).covers(place) and place != (old self).place_of_end(side))
+  }
+
+  match side {
+    :west => {
+      _ = @vehicles.remove(0)
+      @west_column += 1
+    }
+    :east => _ = @vehicles.pop()
+  }
 }
