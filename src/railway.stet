@@ -35,6 +35,8 @@ pub type Railway {
   }
   claim every delivery in @deliveries { delivery.place.village() == delivery.wagon.destination }
 
+pub fn Railway.new() -> Railway { Railway {} }
+
 spec fn is_wagon(vehicle: Vehicle, id: Int) -> Bool { vehicle is :wagon(wagon) and wagon.id == id }
 
 pub type Obstacle = buffers | train(Engine) | wagon

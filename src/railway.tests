@@ -3,7 +3,7 @@ import ./track { Span }
 // Engine 1 is in Belen, on columns 9 and 10, and heads west to climb. Engine 2 is in Chicla, on the
 // same columns, and heads west to descend. So both are bound for the dead end on columns 1 to 4.
 fn two_trains() -> Railway {
-  var railway = Railway {}
+  var railway = Railway()
   railway.add_train(1, :belen, :chicla, 20)
   railway.add_train(2, :chicla, :arani, 30)
   railway
