@@ -1,0 +1,111 @@
+// One game: who plays, the orders that they've sent, and how a round is played.
+import random
+import ./orders { Order, Plan, orders_per_round }
+import ./railway { Engine, Outcome, Railway }
+import ./track { Slope }
+import ./train { Fare }
+
+pub const min_players = 2
+pub const max_players = 4
+
+// Two, three or four players each get to move first equally often.
+pub const round_count = 12
+
+// `plan` is private, so the code that words messages can't read it.
+pub type Seat { pub readonly player: Text, pub readonly engine: Engine, plan: Plan? = none }
+
+pub fn Seat.has_plan(self) -> Bool { @plan is not none }
+
+pub type Game {
+  pub readonly railway: Railway,
+  pub readonly seats: List<Seat>,  // in the order that they move this round
+  pub readonly round: Int = 1,
+  rng: random.Rng,
+}
+
+// An order that has run.
+pub data Move { player: Text, order: Order, outcome: Outcome }
+
+// Where each engine starts, and where its first wagon is bound. All have two slopes to go.
+const first_jobs: List<(Slope, Slope)> = [
+  (:belen, :dorada),
+  (:dorada, :belen),
+  (:arani, :chicla),
+  (:espinar, :chicla),
+]
+
+pub fn Game.new(players: [Text], seed: u64) -> Game {
+  require min_players <= players.size <= max_players
+
+  var railway = Railway(), seats = List<Seat>()
+  for i, player in players {
+    (slope, destination) = first_jobs[i]
+    railway.add_train(i + 1, slope, destination, fare_between(slope, destination))
+    seats.push(Seat { player, engine: i + 1 })
+  }
+
+  var game = Game { railway, seats, rng: random.new(seed) }
+  game.offer_wagons()
+  game
+}
+
+fn fare_between(origin: Slope, destination: Slope) -> Fare {
+  10 + 10 * (Int(destination) - Int(origin)).abs()
+}
+
+// Puts wagons in empty sidings, until there's a loose one for each player.
+fn Game.offer_wagons(edit self) {
+  while @railway.loose.size < @seats.size {
+    origin = @rng.choice(Slope.all.filter(slope => @railway.is_siding_empty(slope))) else return
+    destination =
+      @rng.choice(Slope.all.filter(slope => slope != origin)) else panic("there are other villages")
+    @railway.add_wagon(origin, destination, fare_between(origin, destination))
+  }
+}
+
+fn Game.position_of(self, player: Str) -> Int {
+  @seats.find_where(seat => seat.player == player) else panic("the player isn't in this game")
+}
+
+pub fn Game.seat_of(self, player: Str) -> read Seat { @seats[@position_of(player)] }
+
+// Replaces any orders that the player has already sent for this round.
+pub fn Game.submit(edit self, player: Str, plan: Plan) { @seats[@position_of(player)].plan = plan }
+
+pub fn Game.has_all_plans(self) -> Bool { @seats.all(seat => seat.has_plan()) }
+
+pub fn Game.is_over(self) -> Bool { @round > round_count or @seats.size < min_players }
+
+// Runs everyone's first order, then everyone's second, and then everyone's third. A player who
+// sent none waits.
+pub fn Game.play_round(edit self) -> List<Move> {
+  require not @is_over()
+
+  var moves = List<Move>()
+  for step in 0..orders_per_round {
+    for seat in @seats {
+      order: Order = if seat.plan is some(plan) { plan[step] } else { :wait }
+      moves.push(Move {
+        player: seat.player,
+        order,
+        outcome: @railway.carry_out(seat.engine, order),
+      })
+    }
+  }
+
+  for edit seat in @seats { seat.plan = none }
+  first = @seats.remove(0)
+  @seats.push(first)
+  @round += 1
+  if not @is_over() { @offer_wagons() }
+  moves
+}
+
+// Those who have earned the most.
+pub fn Game.leaders(self) -> List<Text> {
+  @seats
+    .filter(
+      seat => @seats.all(other => @railway.earnings(other.engine) <= @railway.earnings(seat.engine))
+    )
+    .map(seat => seat.player)
+}

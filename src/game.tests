@@ -1,0 +1,89 @@
+fn Game.send(edit self, player: Str, line: Str) {
+  @submit(player, Plan.of(orders.parse(line)) else panic("a plan has three orders"))
+}
+
+fn players(count: Int) -> List<Text> { List.filled_by(count, i => ["ann", "bob", "cat", "dan"][i]) }
+
+test "a game starts with a train and a loose wagon for each player" {
+  count = each(2..5)
+  game = Game(players(count), u64(each(0..10)))
+  expect game.railway.trains.size == count
+  expect game.railway.loose.size == count
+  for place, wagon in game.railway.loose {
+    :siding(origin) = place.track else panic("a new wagon blocks the main line")
+    expect wagon.destination != origin
+    expect wagon.fare == [20, 30, 40, 50][(Int(wagon.destination) - Int(origin)).abs() - 1]
+  }
+}
+
+test "orders are interleaved, and the first move passes on each round" {
+  var game = Game(players(3), 1)
+  game.send("cat", "go 1, go 2, go 3")
+  game.send("ann", "reverse, reverse, switch")
+  expect not game.has_all_plans()
+  expect game.play_round().map(move => "{move.player} {move.order.words()}").join("; ")
+    == "ann reverse; bob wait; cat go 1; ann reverse; bob wait; cat go 2; ann switch; bob wait; cat go 3"
+
+  // Orders don't carry over.
+  expect game.play_round().map(move => "{move.player} {move.order.words()}").join("; ")
+    == ["bob wait; cat wait; ann wait"; 3].join("; ")
+}
+
+test "whoever moves first gets the dead end, and the other is halted" {
+  var game = Game(players(3), 1)
+  for _ in 0..2 { _ = game.play_round() }
+  game.send("ann", "reverse, go, wait")
+  game.send("cat", "wait, go, wait")
+  moves = game.play_round()
+  expect moves[3] == Move { player: "cat", order: :go(none), outcome: :ran(7, :buffers) }
+  expect moves[4] == Move { player: "ann", order: :go(none), outcome: :ran(4, :train(3)) }
+}
+
+test "a game lasts twelve rounds, everyone moves first equally often, and a tie is shared" {
+  count = each(2..5)
+  var game = Game(players(count), 1), first_movers = List<Text>()
+  while not game.is_over() { first_movers.push(game.play_round()[0].player) }
+  for player in players(count) {
+    expect first_movers.count(each => each == player) == 12 / count
+  }
+
+  expect game.leaders() == players(count)
+}
+
+test "the player who earns the most wins" {
+  var game = Game(players(2), 1)
+  game.send("bob", "reverse, go 4, wait")
+  game.send("ann", "go, switch, go")
+  _ = game.play_round()
+  game.send("ann", "switch, go 7, drop rear")
+  expect game.play_round().last()?.outcome is some(:delivered(_))
+  expect game.leaders() == ["ann"]
+}
+
+// Any pair of these is likely to meet, since the runs are short or as long as possible.
+fn likely_orders() -> List<Order> {
+  orders.parse(
+    "go, go, go 1, go 3, go 7, siding, siding, siding 2, siding 9, reverse, reverse, switch, switch, collect front, collect front, collect rear, drop front, drop rear"
+  )
+}
+
+test "in random games, no vehicles overlap and no wagon is lost" (seed: u64) {
+  var rng = random.new(seed)
+  var game = Game(players(rng.between(2, 4)), seed)
+  choices = likely_orders()
+  while not game.is_over() {
+    for player in players(game.seats.size) {
+      game.submit(player, List.filled_by(3, _ => choices[rng.below(choices.size)]))
+    }
+
+    _ = game.play_round()
+    var places = game.railway.loose.keys()
+    for _, train in game.railway.trains {
+      for i in 0..train.vehicles.size { places.push(train.place_of(i)) }
+    }
+
+    expect Set.of(places).size == places.size
+    expect places.size - game.seats.size + game.railway.deliveries.size
+      == game.railway.next_wagon_id
+  }
+}
