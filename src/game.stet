@@ -9,7 +9,10 @@ pub const min_players = 2
 pub const max_players = 4
 
 // Two, three or four players each get to move first equally often.
-pub const round_count = 12
+pub const round_count = 24
+
+// With five villages, this leaves a siding free of wagons.
+const wagons_on_offer = 4
 
 // `plan` is private, so the code that words messages can't read it.
 pub type Seat { pub readonly player: Text, pub readonly engine: Engine, plan: Plan? = none }
@@ -26,12 +29,13 @@ pub type Game {
 // An order that has run.
 pub data Move { player: Text, order: Order, outcome: Outcome }
 
-// Where each engine starts, and where its first wagon is bound. All have two slopes to go.
+// Where each engine starts, and where its first wagon is bound. Each has a dead end to itself for
+// this first job, since trains that start head-on tend to jam before anyone has earned anything.
 const first_jobs: List<(Slope, Slope)> = [
-  (:belen, :dorada),
-  (:dorada, :belen),
-  (:arani, :chicla),
-  (:espinar, :chicla),
+  (:belen, :chicla),
+  (:dorada, :chicla),
+  (:arani, :belen),
+  (:espinar, :dorada),
 ]
 
 pub fn Game.new(players: [Text], seed: u64) -> Game {
@@ -40,6 +44,8 @@ pub fn Game.new(players: [Text], seed: u64) -> Game {
   var railway = Railway(), seats = List<Seat>()
   for i, player in players {
     (slope, destination) = first_jobs[i]
+
+    // allow(slow-guard): there are at most four trains.
     railway.add_train(i + 1, slope, destination, fare_between(slope, destination))
     seats.push(Seat { player, engine: i + 1 })
   }
@@ -53,9 +59,9 @@ fn fare_between(origin: Slope, destination: Slope) -> Fare {
   10 + 10 * (Int(destination) - Int(origin)).abs()
 }
 
-// Puts wagons in empty sidings, until there's a loose one for each player.
+// Puts wagons in empty sidings, until enough are loose.
 fn Game.offer_wagons(edit self) {
-  while @railway.loose.size < @seats.size {
+  while @railway.loose.size < wagons_on_offer {
     origin = @rng.choice(Slope.all.filter(slope => @railway.is_siding_empty(slope))) else return
     destination =
       @rng.choice(Slope.all.filter(slope => slope != origin)) else panic("there are other villages")
@@ -70,7 +76,12 @@ fn Game.position_of(self, player: Str) -> Int {
 pub fn Game.seat_of(self, player: Str) -> read Seat { @seats[@position_of(player)] }
 
 // Replaces any orders that the player has already sent for this round.
-pub fn Game.submit(edit self, player: Str, plan: Plan) { @seats[@position_of(player)].plan = plan }
+pub fn Game.submit(edit self, player: Str, plan: Plan) {
+  // Nothing on the line gives the orders away.
+  claim identical(@railway, old @railway)
+
+  @seats[@position_of(player)].plan = plan
+}
 
 pub fn Game.has_all_plans(self) -> Bool { @seats.all(seat => seat.has_plan()) }
 

@@ -4,11 +4,11 @@ fn Game.send(edit self, player: Str, line: Str) {
 
 fn players(count: Int) -> List<Text> { List.filled_by(count, i => ["ann", "bob", "cat", "dan"][i]) }
 
-test "a game starts with a train and a loose wagon for each player" {
+test "a game starts with a train for each player, and four loose wagons" {
   count = each(2..5)
   game = Game(players(count), u64(each(0..10)))
   expect game.railway.trains.size == count
-  expect game.railway.loose.size == count
+  expect game.railway.loose.size == 4
   for place, wagon in game.railway.loose {
     :siding(origin) = place.track else panic("a new wagon blocks the main line")
     expect wagon.destination != origin
@@ -39,12 +39,12 @@ test "whoever moves first gets the dead end, and the other is halted" {
   expect moves[4] == Move { player: "ann", order: :go(none), outcome: :ran(4, :train(3)) }
 }
 
-test "a game lasts twelve rounds, everyone moves first equally often, and a tie is shared" {
+test "a game lasts 24 rounds, everyone moves first equally often, and a tie is shared" {
   count = each(2..5)
   var game = Game(players(count), 1), first_movers = List<Text>()
   while not game.is_over() { first_movers.push(game.play_round()[0].player) }
   for player in players(count) {
-    expect first_movers.count(each => each == player) == 12 / count
+    expect first_movers.count(each => each == player) == 24 / count
   }
 
   expect game.leaders() == players(count)
@@ -52,10 +52,9 @@ test "a game lasts twelve rounds, everyone moves first equally often, and a tie 
 
 test "the player who earns the most wins" {
   var game = Game(players(2), 1)
-  game.send("bob", "reverse, go 4, wait")
-  game.send("ann", "go, switch, go")
+  game.send("ann", "go, switch, go 6")
   _ = game.play_round()
-  game.send("ann", "switch, go 7, drop rear")
+  game.send("ann", "wait, wait, drop front")
   expect game.play_round().last()?.outcome is some(:delivered(_))
   expect game.leaders() == ["ann"]
 }
