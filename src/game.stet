@@ -11,11 +11,19 @@ pub const max_players = 4
 // Two, three or four players each get to move first equally often.
 pub const round_count = 24
 
+// A train that never moves can block the line, so its player is put out after this many rounds.
+pub const max_missed_rounds = 3
+
 // With five villages, this leaves a siding free of wagons.
 const wagons_on_offer = 4
 
 // `plan` is private, so the code that words messages can't read it.
-pub type Seat { pub readonly player: Text, pub readonly engine: Engine, plan: Plan? = none }
+pub type Seat {
+  pub readonly player: Text,
+  pub readonly engine: Engine,
+  pub readonly missed_rounds: Int = 0,  // in a row
+  plan: Plan? = none,
+}
 
 pub fn Seat.has_plan(self) -> Bool { @plan is not none }
 
@@ -83,6 +91,16 @@ pub fn Game.submit(edit self, player: Str, plan: Plan) {
   @seats[@position_of(player)].plan = plan
 }
 
+// The player gives up their engine, their orders and their chance to win.
+pub fn Game.remove_player(edit self, player: Str) {
+  seat = @seats.remove(@position_of(player))
+  @railway.remove_engine(seat.engine)
+}
+
+pub fn Game.absent_players(self) -> List<Text> {
+  @seats.filter(seat => seat.missed_rounds >= max_missed_rounds).map(seat => seat.player)
+}
+
 pub fn Game.has_all_plans(self) -> Bool { @seats.all(seat => seat.has_plan()) }
 
 pub fn Game.is_over(self) -> Bool { @round > round_count or @seats.size < min_players }
@@ -104,7 +122,11 @@ pub fn Game.play_round(edit self) -> List<Move> {
     }
   }
 
-  for edit seat in @seats { seat.plan = none }
+  for edit seat in @seats {
+    seat.missed_rounds = if seat.has_plan() { 0 } else { seat.missed_rounds + 1 }
+    seat.plan = none
+  }
+
   first = @seats.remove(0)
   @seats.push(first)
   @round += 1

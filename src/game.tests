@@ -86,3 +86,25 @@ test "in random games, no vehicles overlap and no wagon is lost" (seed: u64) {
       == game.railway.next_wagon_id
   }
 }
+
+test "a player who leaves takes their orders with them, and the last one left wins" {
+  var game = Game(players(3), 1)
+  game.send("ann", "go, go, go")
+  game.remove_player("ann")
+  expect game.play_round().all(move => move.player != "ann")
+  expect not game.is_over()
+  game.remove_player("cat")
+  expect game.is_over()
+  expect game.leaders() == ["bob"]
+}
+
+test "a player is absent after missing three rounds in a row" {
+  var game = Game(players(2), 1)
+  for round in 1..=3 {
+    expect game.absent_players() == []
+    if round == 2 { game.send("bob", "wait, wait, wait") }
+    _ = game.play_round()
+  }
+
+  expect game.absent_players() == ["ann"]
+}

@@ -83,6 +83,36 @@ pub fn Railway.add_train(edit self, engine: Engine, slope: Slope, destination: S
   @next_wagon_id += 1
 }
 
+// Takes an engine off the line, and leaves its wagons where they stand.
+pub fn Railway.remove_engine(edit self, engine: Engine) {
+  require @trains.has(engine)
+
+  claim not @trains.has(engine)
+  claim every other: Engine {
+    other == engine or @trains.get(other) == (old @trains).get(other)
+  }
+
+  claim @deliveries == old @deliveries
+
+  while @trains[engine].vehicles.size > 1 {
+    @leave_wagon(engine, if @trains[engine].vehicle_at(:west) is :engine { :east } else { :west })
+  }
+
+  prove @trains[engine].vehicles == [Vehicle.engine]
+  @trains.swap_remove(engine)
+}
+
+// Uncouples the wagon at one end, and leaves it loose.
+fn Railway.leave_wagon(edit self, engine: Engine, side: Side) {
+  require @trains.has(engine)
+
+  train = @trains[engine]
+  :wagon(wagon) = train.vehicle_at(side) else panic("there's no wagon at that end")
+  place = train.place_of_end(side)
+  @trains[engine].uncouple(side)
+  @loose[place] = wagon
+}
+
 // Puts a new wagon in the middle of a village's siding.
 pub fn Railway.add_wagon(edit self, slope: Slope, destination: Slope, fare: Fare) {
   require @is_siding_empty(slope)
@@ -255,12 +285,12 @@ fn Railway.drop(edit self, engine: Engine, end: End) -> Outcome {
   side = train.side_of(end)
   :wagon(wagon) = train.vehicle_at(side) else return :nothing_to_drop
   place = train.place_of_end(side)
-  @trains[engine].uncouple(side)
-  if place.village() == wagon.destination {
-    @deliveries.push(Delivery { wagon, engine, place })
-    :delivered(wagon)
-  } else {
-    @loose[place] = wagon
-    :dropped(wagon)
+  if place.village() != wagon.destination {
+    @leave_wagon(engine, side)
+    return :dropped(wagon)
   }
+
+  @trains[engine].uncouple(side)
+  @deliveries.push(Delivery { wagon, engine, place })
+  :delivered(wagon)
 }

@@ -132,3 +132,17 @@ test "a train that's longer than the dead end can't change slopes there" {
   railway.obey(1, [:change_ends, :go(none)])
   expect railway.carry_out(1, :change_slope) == :changed_slope(:chicla)
 }
+
+test "an engine that's taken off leaves its wagons where they stood, unpaid" {
+  var railway = two_trains()
+  railway.add_wagon(:belen, :belen, 40)
+  railway.obey(1, [:change_ends, :go(2), :change_ends, :siding(none), :collect(:front)])
+  railway.remove_engine(1)
+  expect railway.trains.keys() == [2]
+  expect railway.loose.map((place, wagon) => (place, wagon.destination)) == [
+    (Place { track: :siding(:belen), column: 9 }, :belen),
+    (Place { track: :main(:belen), column: 11 }, :chicla),
+  ]
+
+  expect railway.deliveries == []
+}
