@@ -1,8 +1,13 @@
-// The state that all connections share: who is here, and what each of them has yet to be sent.
+// The state that all connections share: who is here, the games that they're in, and what each of
+// them has yet to be sent.
 import shared_state { SharedState, Table, Tx, Visitor }
 import tasks
+import ./commands { Command, Refusal }
+import ./game { Game, max_players, min_players }
+import ./report
 
 pub const max_outbox_size = 64 << 10
+const max_games_listed = 20
 pub const output_added = tasks.Notify.new()
 
 // Everyone sees a name, so it can't hold anything that could pass for the server's own words.
@@ -15,13 +20,22 @@ fn is_name(text: Str) -> Bool {
 // If `has_overflowed` is set, the player has stopped reading, and is disconnected after `text`.
 pub data Outbox { text: Text = "", has_overflowed: Bool = false }
 
-data Visit { outbox: Outbox = Outbox {} }
+data Visit { outbox: Outbox = Outbox {}, game_name: Text? = none }
 
-pub type Lobby { visits: Table<Text, Visit> = Table() }
+// A game's name is in `gatherings` until it starts, and then in `games` until it ends.
+pub type Lobby {
+  visits: Table<Text, Visit> = Table(),
+  gatherings: Table<Text, List<Text>> = Table(),
+  games: Table<Text, Game> = Table(),
+}
 
 pub shared port Shared = SharedState<Lobby>
 
-fn Lobby.visit_tables(edit self, edit visitor: Visitor) { @visits.visit(edit visitor) }
+fn Lobby.visit_tables(edit self, edit visitor: Visitor) {
+  @visits.visit(edit visitor)
+  @gatherings.visit(edit visitor)
+  @games.visit(edit visitor)
+}
 
 pub fn new() -> SharedState<Lobby> { shared_state.new(Lobby {}, Lobby.visit_tables) }
 
@@ -32,7 +46,10 @@ pub fn Lobby.arrive(edit self, player: Name) -> Bool {
   true
 }
 
-pub fn Lobby.depart(edit self, player: Str) { @visits.remove(player) }
+pub fn Lobby.depart(edit self, edit tx: Tx, player: Str) {
+  if @visits.at(player).game_name is some(name) { @withdraw(edit tx, player, name) }
+  @visits.remove(player)
+}
 
 // Replies and news both go through here, so a player sees them in the order that they happened.
 pub fn Lobby.tell(edit self, edit tx: Tx, player: Str, message: Str) {
@@ -42,8 +59,109 @@ pub fn Lobby.tell(edit self, edit tx: Tx, player: Str, message: Str) {
   tx.wake_all(output_added.derive_from_text(player))
 }
 
+fn Lobby.tell_all(edit self, edit tx: Tx, name: Str, message: Str) {
+  for player in @players_in(name) { @tell(edit tx, player, message) }
+}
+
 pub fn Lobby.has_output(self, player: Str) -> Bool { @visits.at(player).outbox != Outbox {} }
 
 pub fn Lobby.take_outbox(edit self, player: Str) -> Outbox {
   replace(edit @visits.at_to_edit(player).outbox, Outbox {})
+}
+
+pub fn Lobby.obey(edit self, edit tx: Tx, player: Str, command: Command) {
+  match command {
+    :games => @tell(edit tx, player, @list_gatherings())
+    :join(name) => @join(edit tx, player, name)
+    :start => @start(edit tx, @game_name_of(player))
+    :map => @tell(edit tx, player, @situation(@running_game_name_of(player)))
+    :leave => {
+      @withdraw(edit tx, player, @game_name_of(player))
+      @tell(edit tx, player, "You left the game.")
+    }
+  }
+}
+
+fn Lobby.game_name_of(self, player: Str) -> Text {
+  @visits.at(player).game_name else fail Refusal.not_in_game
+}
+
+fn Lobby.running_game_name_of(self, player: Str) -> Text {
+  name = @game_name_of(player)
+  if not @games.has(name) { fail Refusal.not_started }
+  name
+}
+
+fn Lobby.players_in(self, name: Str) -> List<Text> {
+  if @gatherings.get(name) is some(players) { return players }
+  @games.at(name).seats.map(seat => seat.player)
+}
+
+fn Lobby.list_gatherings(self) -> Text {
+  names = @gatherings.keys_where((_, players) => players.size < max_players).sorted()
+  if names.is_empty() {
+    return "No game is waiting for players. Type join NAME to open one."
+  }
+
+  var lines =
+    names.first_items(max_games_listed).map(name => "{name}: {@gatherings.at(name).join(", ")}")
+  if names.size > lines.size { lines.push("and {names.size - lines.size} more") }
+  lines.join("\n")
+}
+
+fn Lobby.join(edit self, edit tx: Tx, player: Str, name: Str) {
+  if @visits.at(player).game_name is not none { fail Refusal.already_in_game }
+  if @games.has(name) { fail Refusal.already_started }
+  edit players = @gatherings.get_or_insert(name, [])
+  if players.size == max_players { fail Refusal.game_full }
+
+  players.push(player)
+  hint = if players.size < min_players {
+    "Waiting for another player."
+  } else {
+    "Type start to begin."
+  }
+
+  news = "{player} joined {name}, which now has {players.join(", ")}. {hint}"
+  @visits.at_to_edit(player).game_name = name
+  @tell_all(edit tx, name, news)
+}
+
+fn Lobby.start(edit self, edit tx: Tx, name: Str) {
+  players = @gatherings.get(name) else fail Refusal.already_started
+  if players.size < min_players { fail Refusal.too_few_players }
+
+  @games.put(name, Game(players, Random.bytes(8).load_le64(0)))
+  @gatherings.remove(name)
+  @tell_all(edit tx, name, @situation(name))
+}
+
+fn Lobby.situation(self, name: Str) -> Text {
+  game = @games.at(name)
+  "\n{report.board(game)}\n\n{report.round_heading(game)}"
+}
+
+// Takes a player out of a game, whether or not it has started.
+fn Lobby.withdraw(edit self, edit tx: Tx, player: Str, name: Str) {
+  @visits.at_to_edit(player).game_name = none
+  if edit @gatherings.get_to_edit(name) is some(players) {
+    players.retain(other => other != player)
+    if players.is_empty() { return @gatherings.remove(name) }
+    return @tell_all(edit tx, name, "{player} left.")
+  }
+
+  @games.at_to_edit(name).remove_player(player)
+  @tell_all(edit tx, name, "{player} left, and their engine is off the line.")
+  if @games.at(name).is_over() { @finish(edit tx, name) }
+}
+
+fn Lobby.finish(edit self, edit tx: Tx, name: Str) {
+  game = @games.at(name)
+  @tell_all(
+    edit tx,
+    name,
+    "\n{report.board(game)}\n\n{report.ending(game)} Type join NAME to play again.",
+  )
+  for player in @players_in(name) { @visits.at_to_edit(player).game_name = none }
+  @games.remove(name)
 }

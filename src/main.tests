@@ -63,3 +63,72 @@ test "a shutdown tells the players, and doesn't wait for them" with scenarios {
     expect receive("ann") == "The server is shutting down. Goodbye.\n"
   })
 }
+
+// Signs the players in, starts a game, and reads all that they've been sent so far.
+fn start_game(name: Str, players: [Str]) {
+  for player in players {
+    sign_in(player)
+    _ = send(player, "join {name}")
+  }
+
+  expect send(players[0], "start").contains("Round 1 of 24")
+  for player in players { _ = receive(player) }
+}
+
+test "players gather under a name, and any of them starts the game" with scenarios {
+  with_server(() => {
+    for player in ["ann", "bob", "cat"] { sign_in(player) }
+    expect send("ann", "games").starts_with("No game is waiting")
+    expect send("ann", "start").starts_with("You aren't in a game.")
+    expect send("ann", "join the andes").starts_with("A game's name is")
+    expect send("ann", "JOIN Andes")
+      == "ann joined andes, which now has ann. Waiting for another player.\n"
+    expect send("ann", "start") == "A game needs at least two players.\n"
+    expect send("ann", "map").starts_with("The game hasn't started.")
+    expect send("ann", "join other").starts_with("You're already in a game.")
+    expect send("bob", "games") == "andes: ann\n"
+
+    _ = send("bob", "join andes")
+    expect receive("ann") == "bob joined andes, which now has ann, bob. Type start to begin.\n"
+    opening = send("bob", "start")
+    expect opening.contains("Round 1 of 24: ann, then bob.")
+    expect receive("ann") == opening
+    expect send("ann", "map").contains("bob has 0 soles, and [c]=[2> on the Dorada slope")
+    expect send("ann", "start") == "That game has already started.\n"
+    expect send("cat", "join andes") == "That game has already started.\n"
+  })
+}
+
+test "when six join at once, four get in" with scenarios {
+  with_server(() => {
+    for i in 0..6 { sign_in("p{i}") }
+    replies = simulate(only: [], () => tasks.map_index(6, i => send("p{i}", "join andes")))
+    expect replies.count(reply => reply == "That game already has four players.\n") == 2
+  })
+}
+
+test "a game that everyone leaves before it starts is forgotten" with scenarios {
+  with_server(() => {
+    for player in ["ann", "bob"] {
+      sign_in(player)
+      _ = send(player, "join andes")
+    }
+
+    close("ann")
+    expect receive("bob") == "ann left.\n"
+    expect send("bob", "leave") == "You left the game.\n"
+    expect send("bob", "games").starts_with("No game is waiting")
+  })
+}
+
+test "the last player left wins, and can play again under the same name" with scenarios {
+  with_server(() => {
+    start_game("andes", ["ann", "bob", "cat"])
+    expect send("ann", "leave") == "You left the game.\n"
+    expect receive("cat") == "ann left, and their engine is off the line.\n"
+    close("bob")
+    expect receive("cat").contains("Game over. cat wins.")
+    expect send("cat", "join andes").starts_with("cat joined andes, which now has cat.")
+    expect receive("ann") == ""
+  })
+}

@@ -3,6 +3,7 @@ import net
 import shared_state
 import tasks
 import server/listener
+import ./commands
 import ./lobby { Name, Shared }
 
 const max_line_size = 256
@@ -19,14 +20,14 @@ pub const options: listener.Options = listener.Options {
 unique type Presence { player: Text } cleanup depart(player)
 
 fn depart(player: Str) {
-  shared_state.change(Shared, (state, _) => state.depart(player))
+  shared_state.change(Shared, (state, tx) => state.depart(edit tx, player))
 }
 
 pub fn handle_connection(edit connection: listener.Connection) {
   presence = sign_in(edit connection) else return
   player = presence.player
   connection.idle_timeout = forever  // A player may wait a long time for friends to come.
-  tell(player, "Hello, {player}.")
+  tell(player, "Hello, {player}. Type games to list them, or join NAME to join or open one.")
 
   loop {
     outbox = shared_state.change(Shared, (state, _) => state.take_outbox(presence.player))
@@ -42,11 +43,18 @@ pub fn handle_connection(edit connection: listener.Connection) {
       () => shared_state.read(Shared, state => state.has_output(player)),
     ) else continue
 
-    match line.utf8_lossy().lower_ascii().words().list() {
-      [] => {}
-      ["quit"] => return connection.send("Goodbye.\n")
-      else => tell(player, "That isn't a command.")
-    }
+    text = line.utf8_lossy().trim().lower_ascii()
+    if text == "quit" { return connection.send("Goodbye.\n") }
+    if not text.is_empty() { run_command(player, text) }
+  }
+}
+
+fn run_command(player: Str, text: Str) {
+  shared_state.change(
+    Shared,
+    (state, tx) => state.obey(edit tx, player, commands.parse(text)),
+  ) catch refusal {
+    tell(player, refusal.message)
   }
 }
 

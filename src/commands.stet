@@ -1,0 +1,27 @@
+// What a player can type, and what they're told when it can't be done.
+import ./lobby { Name }
+
+pub type Command = games | join(Name) | start | map | leave
+
+pub table Refusal | message: Str {
+  unknown_command | "That isn't a command."
+  bad_game_name   | "A game's name is 1 to 16 letters or digits, as in: join andes"
+  already_in_game | "You're already in a game. Type leave first."
+  not_in_game     | "You aren't in a game. Type games to list them, or join NAME."
+  game_full       | "That game already has four players."
+  already_started | "That game has already started."
+  not_started     | "The game hasn't started. Type start once two or more have joined."
+  too_few_players | "A game needs at least two players."
+}
+
+pub fn parse(line: Str) -> Command {
+  match line.words().list() {
+    ["games"] => :games
+    ["join", name] => :join(Name.of(name) else fail Refusal.bad_game_name)
+    ["join", ..] => fail Refusal.bad_game_name
+    ["start"] => :start
+    ["map"] => :map
+    ["leave"] => :leave
+    else => fail Refusal.unknown_command
+  }
+}
