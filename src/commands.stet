@@ -1,17 +1,19 @@
 // What a player can type, and what they're told when it can't be done.
 import ./lobby { Name }
+import ./orders { Plan }
 
-pub type Command = games | join(Name) | start | map | leave
+pub type Command = games | join(Name) | start | map | submit(Plan) | leave
 
-pub table Refusal | message: Str {
-  unknown_command | "That isn't a command."
-  bad_game_name   | "A game's name is 1 to 16 letters or digits, as in: join andes"
-  already_in_game | "You're already in a game. Type leave first."
-  not_in_game     | "You aren't in a game. Type games to list them, or join NAME."
-  game_full       | "That game already has four players."
-  already_started | "That game has already started."
-  not_started     | "The game hasn't started. Type start once two or more have joined."
-  too_few_players | "A game needs at least two players."
+pub table Refusal   | message: Str {
+  unknown_command   | "That isn't a command."
+  bad_game_name     | "A game's name is 1 to 16 letters or digits, as in: join andes"
+  already_in_game   | "You're already in a game. Type leave first."
+  not_in_game       | "You aren't in a game. Type games to list them, or join NAME."
+  game_full         | "That game already has four players."
+  already_started   | "That game has already started."
+  not_started       | "The game hasn't started. Type start once two or more have joined."
+  too_few_players   | "A game needs at least two players."
+  wrong_order_count | "Send exactly three orders, with commas between, as in: go 3, reverse, wait"
 }
 
 pub fn parse(line: Str) -> Command {
@@ -22,6 +24,15 @@ pub fn parse(line: Str) -> Command {
     ["start"] => :start
     ["map"] => :map
     ["leave"] => :leave
-    else => fail Refusal.unknown_command
+    else => :submit(parse_plan(line))
   }
+}
+
+fn parse_plan(line: Str) -> Plan {
+  all = orders.parse(line) catch unknown {
+    if not line.has(',') { fail Refusal.unknown_command }
+    fail unknown
+  }
+
+  Plan.of(all) else fail Refusal.wrong_order_count
 }

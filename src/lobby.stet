@@ -4,6 +4,7 @@ import shared_state { SharedState, Table, Tx, Visitor }
 import tasks
 import ./commands { Command, Refusal }
 import ./game { Game, max_players, min_players }
+import ./orders { Plan }
 import ./report
 
 pub const max_outbox_size = 64 << 10
@@ -75,6 +76,7 @@ pub fn Lobby.obey(edit self, edit tx: Tx, player: Str, command: Command) {
     :join(name) => @join(edit tx, player, name)
     :start => @start(edit tx, @game_name_of(player))
     :map => @tell(edit tx, player, @situation(@running_game_name_of(player)))
+    :submit(plan) => @submit(edit tx, player, plan)
     :leave => {
       @withdraw(edit tx, player, @game_name_of(player))
       @tell(edit tx, player, "You left the game.")
@@ -136,6 +138,27 @@ fn Lobby.start(edit self, edit tx: Tx, name: Str) {
   @tell_all(edit tx, name, @situation(name))
 }
 
+fn Lobby.submit(edit self, edit tx: Tx, player: Str, plan: Plan) {
+  name = @running_game_name_of(player)
+  edit game = @games.at_to_edit(name)
+  is_first_plan = not game.seat_of(player).has_plan()
+  game.submit(player, plan)
+  @tell(edit tx, player, "Your orders for round {game.round}: {orders.to_line(plan)}")
+
+  // The others don't hear of a change of mind, which would also let a player flood them.
+  if is_first_plan { @tell_all(edit tx, name, "{player} is ready.") }
+  if @games.at(name).has_all_plans() { @play_round(edit tx, name) }
+}
+
+fn Lobby.play_round(edit self, edit tx: Tx, name: Str) {
+  edit game = @games.at_to_edit(name)
+  round = game.round
+  moves = game.play_round()
+  @tell_all(edit tx, name, "\nRound {round} ran:\n{report.moves(moves)}")
+  if @games.at(name).is_over() { return @finish(edit tx, name) }
+  @tell_all(edit tx, name, @situation(name))
+}
+
 fn Lobby.situation(self, name: Str) -> Text {
   game = @games.at(name)
   "\n{report.board(game)}\n\n{report.round_heading(game)}"
@@ -152,7 +175,8 @@ fn Lobby.withdraw(edit self, edit tx: Tx, player: Str, name: Str) {
 
   @games.at_to_edit(name).remove_player(player)
   @tell_all(edit tx, name, "{player} left, and their engine is off the line.")
-  if @games.at(name).is_over() { @finish(edit tx, name) }
+  if @games.at(name).is_over() { return @finish(edit tx, name) }
+  if @games.at(name).has_all_plans() { @play_round(edit tx, name) }
 }
 
 fn Lobby.finish(edit self, edit tx: Tx, name: Str) {

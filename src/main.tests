@@ -132,3 +132,83 @@ test "the last player left wins, and can play again under the same name" with sc
     expect receive("ann") == ""
   })
 }
+
+test "a round runs once everyone has sent orders, and the latest ones count" with scenarios {
+  with_server(() => {
+    start_game("andes", ["ann", "bob"])
+    expect send("ann", "wait, wait, wait")
+      == "Your orders for round 1: wait, wait, wait\nann is ready.\n"
+    expect send("ann", "go,switch,  go 6") == "Your orders for round 1: go, switch, go 6\n"
+    expect receive("bob") == "ann is ready.\n"
+
+    expect send("bob", "wait, wait, wait").contains("  ann: switch - set for the Chicla slope\n")
+    expect receive("ann").contains("Round 2 of 24: bob, then ann.")
+    _ = send("ann", "drop front, wait, wait")
+    expect send("bob", "wait, wait, wait").contains("ann has 20 soles")
+  })
+}
+
+test "bad orders are refused, and leave the earlier ones in place" with scenarios {
+  with_server(() => {
+    sign_in("cat")
+    expect send("cat", "go, go, go").starts_with("You aren't in a game.")
+    start_game("andes", ["ann", "bob"])
+    _ = send("ann", "go 2, wait, wait")
+    expect send("ann", "go").starts_with("Send exactly three orders")
+    expect send("ann", "go, go, go, go").starts_with("Send exactly three orders")
+    expect send("ann", "go, fly, go").starts_with("Order 2 isn't one that I know.")
+    expect send("bob", "wait, wait, wait").contains("ann: go 2 - ran 2")
+  })
+}
+
+test "what a rival sees doesn't depend on my orders" with scenarios {
+  secret = each("go, switch, go 6", "drop rear, siding 4, reverse", "wait, wait, wait")
+  with_server(() => {
+    start_game("andes", ["ann", "bob", "cat"])
+    probe = "map\ngames"
+    before = send("bob", probe)
+    _ = send("ann", "collect front, go 1, go 2")
+    _ = send("ann", secret)
+    expect receive("bob") == "ann is ready.\n"
+    expect send("bob", probe) == before
+  })
+}
+
+test "orders that arrive at once run one round, and all see the same" with scenarios {
+  with_server(() => {
+    players = ["ann", "bob", "cat", "dan"]
+    start_game("andes", players)
+    replies = simulate(only: [], () => {
+      tasks.map(players, player => send(player, "go, switch, go") + receive(player))
+    })
+
+    rounds = replies.map(reply => copy reply.cut_text("Round 1 ran:").1 else "")
+    expect rounds[0].count("Round 2 of 24") == 1 and not rounds[0].contains("Round 2 ran")
+    expect rounds.all(round => round == rounds[0])
+  })
+}
+
+test "a round runs when the one player that it was waiting for disconnects" with scenarios {
+  with_server(() => {
+    start_game("andes", ["ann", "bob", "cat"])
+    _ = send("ann", "go, wait, wait")
+    _ = send("bob", "go, wait, wait")
+    close("cat")
+    expect receive("bob").contains("Round 2 of 24: bob, then ann.")
+  })
+}
+
+test "a whole game ends with a winner, and doesn't disturb another" with scenarios {
+  with_server(() => {
+    start_game("andes", ["ann", "bob"])
+    start_game("alps", ["cat", "dan"])
+    for round in 1..=24 {
+      _ = send("ann", "wait, wait, wait")
+      reply = send("bob", if round == 1 { "go, switch, go 6" } else { "drop front, wait, wait" })
+      expect reply.contains("Game over. bob wins.") == (round == 24)
+    }
+
+    expect send("bob", "map").starts_with("You aren't in a game.")
+    expect receive("cat") == ""
+  })
+}

@@ -3,8 +3,9 @@ import net
 import shared_state
 import tasks
 import server/listener
-import ./commands
+import ./commands { Refusal }
 import ./lobby { Name, Shared }
+import ./orders { UnknownOrder }
 
 const max_line_size = 256
 
@@ -53,8 +54,11 @@ fn run_command(player: Str, text: Str) {
   shared_state.change(
     Shared,
     (state, tx) => state.obey(edit tx, player, commands.parse(text)),
-  ) catch refusal {
-    tell(player, refusal.message)
+  ) catch e {
+    match e {
+      Refusal(refusal) => tell(player, refusal.message)
+      UnknownOrder(unknown) => tell(player, "Order {unknown.position} isn't one that I know.")
+    }
   }
 }
 
