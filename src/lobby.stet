@@ -3,7 +3,7 @@
 import shared_state { SharedState, Table, Tx, Visitor }
 import tasks
 import ./commands { Command, Refusal }
-import ./game { Game, max_players, min_players }
+import ./game { Game, max_missed_rounds, max_players, min_players }
 import ./orders { Plan }
 import ./report
 
@@ -25,9 +25,11 @@ data Visit { outbox: Outbox = Outbox {}, game_name: Text? = none }
 
 // A game's name is in `gatherings` until it starts, and then in `games` until it ends.
 pub type Lobby {
+  round_time: Duration,
   visits: Table<Text, Visit> = Table(),
   gatherings: Table<Text, List<Text>> = Table(),
   games: Table<Text, Game> = Table(),
+  deadlines: Table<Text, MonotonicTime> = Table(),  // for the current round of each of `games`
 }
 
 pub shared port Shared = SharedState<Lobby>
@@ -36,9 +38,12 @@ fn Lobby.visit_tables(edit self, edit visitor: Visitor) {
   @visits.visit(edit visitor)
   @gatherings.visit(edit visitor)
   @games.visit(edit visitor)
+  @deadlines.visit(edit visitor)
 }
 
-pub fn new() -> SharedState<Lobby> { shared_state.new(Lobby {}, Lobby.visit_tables) }
+pub fn new(round_time: Duration) -> SharedState<Lobby> {
+  shared_state.new(Lobby { round_time }, Lobby.visit_tables)
+}
 
 // Returns false if the name is taken.
 pub fn Lobby.arrive(edit self, player: Name) -> Bool {
@@ -135,6 +140,11 @@ fn Lobby.start(edit self, edit tx: Tx, name: Str) {
 
   @games.put(name, Game(players, Random.bytes(8).load_le64(0)))
   @gatherings.remove(name)
+  @open_round(edit tx, name)
+}
+
+fn Lobby.open_round(edit self, edit tx: Tx, name: Str) {
+  @deadlines.put(name, Clock.monotonic() + @round_time)
   @tell_all(edit tx, name, @situation(name))
 }
 
@@ -155,28 +165,48 @@ fn Lobby.play_round(edit self, edit tx: Tx, name: Str) {
   round = game.round
   moves = game.play_round()
   @tell_all(edit tx, name, "\nRound {round} ran:\n{report.moves(moves)}")
-  if @games.at(name).is_over() { return @finish(edit tx, name) }
-  @tell_all(edit tx, name, @situation(name))
+  for player in @games.at(name).absent_players() {
+    @tell(edit tx, player, "You've missed {max_missed_rounds} rounds in a row, so you're out.")
+    @unseat(edit tx, player, name)
+  }
+
+  if @games.at(name).is_over() { @finish(edit tx, name) } else { @open_round(edit tx, name) }
+}
+
+pub fn Lobby.overdue_games(self, now: MonotonicTime) -> List<Text> {
+  @deadlines.keys_where((_, deadline) => deadline <= now)
+}
+
+// This looks at the deadline again, since the round may have run since `overdue_games` listed it.
+pub fn Lobby.play_if_overdue(edit self, edit tx: Tx, name: Str, now: MonotonicTime) {
+  if @deadlines.get(name) is some(deadline) and deadline <= now { @play_round(edit tx, name) }
 }
 
 fn Lobby.situation(self, name: Str) -> Text {
   game = @games.at(name)
-  "\n{report.board(game)}\n\n{report.round_heading(game)}"
+  ms_left = max((@deadlines.at(name) - Clock.monotonic()).ms(), 0)
+  time_left = ms_left.ceil_div(1000).with_noun("second", "seconds")
+  "\n{report.board(game)}\n\n{report.round_heading(game)} Orders are due in {time_left}."
 }
 
 // Takes a player out of a game, whether or not it has started.
 fn Lobby.withdraw(edit self, edit tx: Tx, player: Str, name: Str) {
-  @visits.at_to_edit(player).game_name = none
   if edit @gatherings.get_to_edit(name) is some(players) {
+    @visits.at_to_edit(player).game_name = none
     players.retain(other => other != player)
     if players.is_empty() { return @gatherings.remove(name) }
     return @tell_all(edit tx, name, "{player} left.")
   }
 
-  @games.at_to_edit(name).remove_player(player)
-  @tell_all(edit tx, name, "{player} left, and their engine is off the line.")
+  @unseat(edit tx, player, name)
   if @games.at(name).is_over() { return @finish(edit tx, name) }
   if @games.at(name).has_all_plans() { @play_round(edit tx, name) }
+}
+
+fn Lobby.unseat(edit self, edit tx: Tx, player: Str, name: Str) {
+  @visits.at_to_edit(player).game_name = none
+  @games.at_to_edit(name).remove_player(player)
+  @tell_all(edit tx, name, "{player} left, and their engine is off the line.")
 }
 
 fn Lobby.finish(edit self, edit tx: Tx, name: Str) {
@@ -188,4 +218,5 @@ fn Lobby.finish(edit self, edit tx: Tx, name: Str) {
   )
   for player in @players_in(name) { @visits.at_to_edit(player).game_name = none }
   @games.remove(name)
+  @deadlines.remove(name)
 }

@@ -161,16 +161,20 @@ test "bad orders are refused, and leave the earlier ones in place" with scenario
   })
 }
 
+fn without_clock(reply: Str) -> Text {
+  reply.lines().map(line => line.cut_text(" Orders are due in").0).join("\n")
+}
+
 test "what a rival sees doesn't depend on my orders" with scenarios {
   secret = each("go, switch, go 6", "drop rear, siding 4, reverse", "wait, wait, wait")
   with_server(() => {
     start_game("andes", ["ann", "bob", "cat"])
     probe = "map\ngames"
-    before = send("bob", probe)
+    before = without_clock(send("bob", probe))
     _ = send("ann", "collect front, go 1, go 2")
     _ = send("ann", secret)
     expect receive("bob") == "ann is ready.\n"
-    expect send("bob", probe) == before
+    expect without_clock(send("bob", probe)) == before
   })
 }
 
@@ -210,5 +214,53 @@ test "a whole game ends with a winner, and doesn't disturb another" with scenari
 
     expect send("bob", "map").starts_with("You aren't in a game.")
     expect receive("cat") == ""
+  })
+}
+
+test "a round runs after two minutes, and a player who sent nothing waits" with scenarios {
+  with_server(() => {
+    start_game("andes", ["ann", "bob"])
+    _ = send("ann", "go 2, wait, wait")
+    wait(115s)
+    expect receive("ann") == ""
+    wait(5s)
+    reply = receive("ann")
+    expect reply.contains("  ann: go 2 - ran 2\n  bob: wait - stood still\n")
+    expect reply.ends_with("Round 2 of 24: bob, then ann. Orders are due in 120 seconds.\n")
+  })
+}
+
+test "a round that runs early gives the next one its full time" with scenarios {
+  with_server(() => {
+    start_game("andes", ["ann", "bob"])
+    wait(100s)
+    _ = send("ann", "wait, wait, wait")
+    _ = send("bob", "wait, wait, wait")
+    wait(115s)
+    expect receive("bob") == ""
+  })
+}
+
+test "a player who misses three rounds in a row is put out" with scenarios {
+  with_server(() => {
+    start_game("andes", ["ann", "bob", "cat"])
+    for _ in 0..3 {
+      _ = send("ann", "wait, wait, wait")
+      _ = send("bob", "wait, wait, wait")
+      wait(121s)
+    }
+
+    expect receive("cat").ends_with("You've missed 3 rounds in a row, so you're out.\n")
+    expect send("cat", "map").starts_with("You aren't in a game.")
+    expect receive("ann").contains("Round 4 of 24: ann, then bob.")
+  })
+}
+
+test "a game that everyone abandons ends by itself" with scenarios {
+  with_server(() => {
+    start_game("andes", ["ann", "bob"])
+    wait(7m)
+    expect receive("ann").ends_with("so you're out.\n")
+    expect send("ann", "join andes").starts_with("ann joined andes, which now has ann.")
   })
 }

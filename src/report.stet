@@ -79,6 +79,7 @@ pub fn round_heading(game: Game) -> Text {
 
 pub fn ending(game: Game) -> Text {
   match game.leaders() {
+    [] => "Game over. Nobody is left."
     [winner] => "Game over. {winner} wins."
     leaders => "Game over. It's a tie between {leaders.join(" and ")}."
   }
