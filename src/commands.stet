@@ -1,11 +1,21 @@
 // What a player can type, and what they're told when it can't be done.
 import ./lobby { Name }
-import ./orders { Plan }
+import ./orders { Order, Plan }
 
-pub type Command = games | join(Name) | start | map | submit(Plan) | leave
+pub type Command =
+  | help
+  | games
+  | join(Name)
+  | start
+  | map
+  | submit(Plan)
+  | rehearse(List<Order>)
+  | leave
+
+pub const help: Str = embed "help.txt"
 
 pub table Refusal   | message: Str {
-  unknown_command   | "That isn't a command."
+  unknown_command   | "That isn't a command. Type help to list them."
   bad_game_name     | "A game's name is 1 to 16 letters or digits, as in: join andes"
   already_in_game   | "You're already in a game. Type leave first."
   not_in_game       | "You aren't in a game. Type games to list them, or join NAME."
@@ -18,11 +28,13 @@ pub table Refusal   | message: Str {
 
 pub fn parse(line: Str) -> Command {
   match line.words().list() {
+    ["help"] => :help
     ["games"] => :games
     ["join", name] => :join(Name.of(name) else fail Refusal.bad_game_name)
     ["join", ..] => fail Refusal.bad_game_name
     ["start"] => :start
     ["map"] => :map
+    ["try", ..] => :rehearse(orders.parse(line.trim_start().trim_prefix("try")))
     ["leave"] => :leave
     else => :submit(parse_plan(line))
   }

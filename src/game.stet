@@ -134,6 +134,17 @@ pub fn Game.play_round(edit self) -> List<Move> {
   moves
 }
 
+// Runs one player's orders on a copy of the line. It isn't given the game, so it can't reveal
+// anyone's plan, or the wagons to come.
+pub fn rehearse(take railway: Railway, seat: Seat, all: [Order]) -> (Railway, List<Move>) {
+  var moves = List<Move>()
+  for order in all {
+    moves.push(Move { player: seat.player, order, outcome: railway.carry_out(seat.engine, order) })
+  }
+
+  (railway, moves)
+}
+
 // Those who have earned the most.
 pub fn Game.leaders(self) -> List<Text> {
   @seats

@@ -77,11 +77,16 @@ pub fn Lobby.take_outbox(edit self, player: Str) -> Outbox {
 
 pub fn Lobby.obey(edit self, edit tx: Tx, player: Str, command: Command) {
   match command {
+    :help => @tell(edit tx, player, commands.help.trim_end())
     :games => @tell(edit tx, player, @list_gatherings())
     :join(name) => @join(edit tx, player, name)
     :start => @start(edit tx, @game_name_of(player))
     :map => @tell(edit tx, player, @situation(@running_game_name_of(player)))
     :submit(plan) => @submit(edit tx, player, plan)
+    :rehearse(all) => {
+      game = @games.at(@running_game_name_of(player))
+      @tell(edit tx, player, report.rehearsal(game, player, all))
+    }
     :leave => {
       @withdraw(edit tx, player, @game_name_of(player))
       @tell(edit tx, player, "You left the game.")

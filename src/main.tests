@@ -169,7 +169,7 @@ test "what a rival sees doesn't depend on my orders" with scenarios {
   secret = each("go, switch, go 6", "drop rear, siding 4, reverse", "wait, wait, wait")
   with_server(() => {
     start_game("andes", ["ann", "bob", "cat"])
-    probe = "map\ngames"
+    probe = "map\ngames\ntry go, switch, go"
     before = without_clock(send("bob", probe))
     _ = send("ann", "collect front, go 1, go 2")
     _ = send("ann", secret)
@@ -262,5 +262,27 @@ test "a game that everyone abandons ends by itself" with scenarios {
     wait(7m)
     expect receive("ann").ends_with("so you're out.\n")
     expect send("ann", "join andes").starts_with("ann joined andes, which now has ann.")
+  })
+}
+
+test "trying orders shows what they'd do, and changes nothing" with scenarios {
+  with_server(() => {
+    start_game("andes", ["ann", "bob"])
+    before = without_clock(send("ann", "map"))
+    expect send("ann", "try go, switch, go 6, drop front").contains("DELIVERED to Chicla")
+    expect send("ann", "try").starts_with("Order 1 isn't one that I know.")
+    expect without_clock(send("ann", "map")) == before
+    expect receive("bob") == ""
+    expect not send("bob", "wait, wait, wait").contains("Round 1 ran")
+  })
+}
+
+test "help explains every order" with scenarios {
+  with_server(() => {
+    sign_in("ann")
+    help = send("ann", "help")
+    for word in ["go", "siding", "reverse", "switch", "collect", "drop", "wait"] {
+      expect help.contains("\n  {word} ")
+    }
   })
 }

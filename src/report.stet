@@ -1,6 +1,7 @@
-// Puts a game into words. All that's here is public, so every player is sent the same.
+// Puts a game into words. Nothing here can read a player's secret orders.
 import ./chart
-import ./game { Game, Move, Seat, round_count }
+import ./game { Game, Move, Seat, rehearse, round_count }
+import ./orders { Order }
 import ./railway { Obstacle, Outcome, Railway }
 import ./track { Place }
 import ./train { Wagon }
@@ -70,6 +71,11 @@ fn describe_obstacle(obstacle: Obstacle) -> Text {
     :train(engine) => "train {engine}"
     :wagon => "a loose wagon"
   }
+}
+
+pub fn rehearsal(game: Game, player: Str, all: [Order]) -> Text {
+  (railway, rehearsed) = rehearse(game.railway, game.seat_of(player), all)
+  "If nobody else moved:\n{moves(rehearsed)}\n\n{chart.draw(railway)}\n\nThat was only a try."
 }
 
 pub fn round_heading(game: Game) -> Text {

@@ -1,5 +1,3 @@
-import ./orders
-
 fn play(edit game: Game, ann: Str, bob: Str) -> Text {
   game.submit("ann", orders.parse(ann))
   game.submit("bob", orders.parse(bob))

@@ -28,7 +28,7 @@ pub fn handle_connection(edit connection: listener.Connection) {
   presence = sign_in(edit connection) else return
   player = presence.player
   connection.idle_timeout = forever  // A player may wait a long time for friends to come.
-  tell(player, "Hello, {player}. Type games to list them, or join NAME to join or open one.")
+  tell(player, "Hello, {player}. Type help for the rules, or join NAME to join or open a game.")
 
   loop {
     outbox = shared_state.change(Shared, (state, _) => state.take_outbox(presence.player))
@@ -57,7 +57,8 @@ fn run_command(player: Str, text: Str) {
   ) catch e {
     match e {
       Refusal(refusal) => tell(player, refusal.message)
-      UnknownOrder(unknown) => tell(player, "Order {unknown.position} isn't one that I know.")
+      UnknownOrder(unknown) =>
+        tell(player, "Order {unknown.position} isn't one that I know. Type help to list them.")
     }
   }
 }
