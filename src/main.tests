@@ -286,3 +286,65 @@ test "help explains every order" with scenarios {
     }
   })
 }
+
+test "a player who stops reading is cut off, and doesn't hold up the others" with scenarios {
+  with_server(() => {
+    for player in ["ann", "bob"] { sign_in(player) }
+    _ = send("ann", "join andes")
+    for _ in 0..20 { _ = send("bob", "join andes\nleave\n".repeat(100)) }
+    expect send("bob", "games") == "andes: ann\n"
+
+    reply = write_bytes("ann", "", 1s)
+    expect reply.bytes().ends_with("You fell too far behind. Goodbye.\n")
+    expect reply.is_closed()
+    expect send("bob", "games").starts_with("No game is waiting")
+  })
+}
+
+test "a long list of games is cut short" with scenarios {
+  with_server(() => {
+    for i in 0..22 { _ = send("p{i}", "p{i}\njoin g{i}") }
+    expect send("p0", "games").lines()[19..] == ["g7: p7", "and 2 more"]
+  })
+}
+
+type Visitor = ann | bob | cat | dan | eve
+type Action = join_andes | join_alps | start | send_orders | map | leave | hang_up | sit_out_round
+
+test "whatever players do, nothing panics and each name is free afterward" (
+  steps: List<(Visitor, Action)>,
+) with scenarios {
+  with_server(() => {
+    start_game("andes", ["ann", "bob", "cat"])
+    for player in ["dan", "eve"] { sign_in(player) }
+    for (visitor, action) in steps {
+      line = match action {
+        :join_andes => "join andes"
+        :join_alps => "join alps"
+        :start => "start"
+        :send_orders => "go, switch, drop front"
+        :map => "map"
+        :leave => "leave"
+        :hang_up => {
+          close(visitor.name)
+          wait(1s)
+          visitor.name
+        }
+        :sit_out_round => {
+          wait(121s)
+          "games"
+        }
+      }
+
+      reply = write_bytes(visitor.name, "{line}\n", 1s)
+      expect not reply.is_closed() and not reply.bytes().is_empty()
+    }
+
+    for visitor in Visitor.all { close(visitor.name) }
+    wait(1s)
+    for visitor in Visitor.all { sign_in(visitor.name) }
+    for name in ["andes", "alps"] {
+      expect send("ann", "join {name}\nleave").starts_with("ann joined {name}, which now has ann.")
+    }
+  })
+}

@@ -1,4 +1,4 @@
-// Tries the built server over real sockets, with many players at once.
+// Tries the built server over real sockets, by playing a hundred full games at once.
 import exec
 import net
 import settings
@@ -26,6 +26,21 @@ fn main() {
   for _ in 0..player_count { clients.push(net.connect("127.0.0.1", port)) }
   for i, client in clients { client.add("player{i}\n".bytes) }
   for i, client in clients { read_until(client, "Hello, player{i}.") }
+
+  for i, client in clients { client.add("join game{i / 4}\n".bytes) }
+
+  // Once help has been answered, the join before it has been too.
+  for client in clients { client.add("help\n".bytes) }
+  for client in clients { read_until(client, "front is marked") }
+  for i in 0..player_count by 4 { clients[i].add("start\n".bytes) }
+
+  plans = ["go, switch, go 6", "drop front, siding, collect front", "go, switch, siding"]
+  for round in 1..=24 {
+    for client in clients { read_until(client, "Round {round} of 24") }
+    for client in clients { client.add("{plans[(round - 1) % plans.size]}\n".bytes) }
+  }
+
+  for client in clients { read_until(client, "Game over.") }
 
   // On Windows, :term is a kill.
   stopped = exec.stop(server, :term, 10s)
