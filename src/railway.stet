@@ -223,6 +223,13 @@ fn Railway.run(edit self, engine: Engine, wanted_lane: Lane, limit: Distance?) -
   // A train passes through nothing: all the track that it ran over was clear.
   claim is_path_clear(old self, (old @trains)[engine], @trains[engine])
 
+  // It goes as far as it's said to have gone, and stops short only if something is in its way.
+  claim result is :ran(lengths, obstacle)
+    and @trains[engine].west_column
+      == (old @trains)[engine].west_column + lengths * (old @trains)[engine].heading.step
+    and (limit is none or limit is some(most) and lengths <= most)
+    and if obstacle is none { lengths == limit } else { is_blocked(old self, @trains[engine]) }
+
   train = @trains[engine]
   lane = if train.may_take(wanted_lane) { wanted_lane } else { train.lane }
   var distance: Size = 0, halted_by: Obstacle? = none
@@ -248,6 +255,12 @@ spec fn is_within(train: Train, distance: Int, column: Int) -> Bool {
     :west => train.columns().first - distance <= column < train.columns().first
     :east => train.columns().last < column <= train.columns().last + distance
   }
+}
+
+spec fn is_blocked(railway: Railway, train: Train) -> Bool {
+  ahead = train.columns().end(train.heading) + train.heading.step
+  place = track.place_at(train.slope, train.lane, ahead) else return true
+  not is_clear(railway, place)
 }
 
 spec fn is_path_clear(railway: Railway, before: Train, after: Train) -> Bool {
