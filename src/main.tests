@@ -93,7 +93,8 @@ test "players gather under a name, and any of them starts the game" with scenari
     opening = send("bob", "start")
     expect opening.contains("Round 1 of 24: ann, then bob.")
     expect receive("ann") == opening
-    expect send("ann", "map").contains("bob has 0 soles, and [c]=[2> on the Dorada slope")
+    expect send("ann", "map")
+      .contains("bob has 0 soles, and [c]=[2> on the Dorada slope, with a wagon for Chicla (20)")
     expect send("ann", "start") == "That game has already started.\n"
     expect send("cat", "join andes") == "That game has already started.\n"
   })
@@ -311,7 +312,7 @@ test "a long list of games is cut short" with scenarios {
 type Visitor = ann | bob | cat | dan | eve
 type Action = join_andes | join_alps | start | send_orders | map | leave | hang_up | sit_out_round
 
-test "whatever players do, nothing panics and each name is free afterward" (
+test "whatever players do, each is answered, and every name is free afterward" (
   steps: List<(Visitor, Action)>,
 ) with scenarios {
   with_server(() => {

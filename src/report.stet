@@ -27,7 +27,12 @@ fn describe_train(railway: Railway, seat: Seat) -> Text {
     if vehicle is :wagon(wagon) { describe_job(wagon) } else { none }
   })
 
-  load: Text = if jobs.is_empty() { "no wagons" } else { "wagons for {jobs.join(", ")}" }
+  load: Text = match jobs {
+    [] => "no wagons"
+    [job] => "a wagon for {job}"
+    else => "wagons for {jobs.join(", ")}"
+  }
+
   earnings = railway.earnings(seat.engine)
   "{seat.player} has {earnings} soles, and {symbols} on the {train.slope.village} slope, with {load}"
 }
