@@ -15,3 +15,21 @@ SPEC.md is a short brief, so these were decided here. The owner may want them ot
 5. I'm paid for each wagon that I drop at its own village, and no wagon is paid for twice.
 6. Nobody learns my orders before they run.
 7. A player who goes quiet or disconnects can't hold up the game.
+
+## Other rules
+- A name, for a player or a game, is 1 to 16 letters or digits, and case is ignored. A player's name is theirs until they disconnect.
+- A bad name, a minute's silence before giving one, or a line over 256 bytes ends the connection. Other mistakes only get a message.
+- Any player who has joined can start the game. Nobody can join or watch after that.
+- Engines are numbered in the order that players joined, and start in Belen, Dorada, Arani and Espinar. Each has a wagon for the next village toward Chicla.
+- Before each round, new wagons appear in random empty sidings until four are loose, or no siding is empty.
+- A fare is 10 soles, plus 10 for each slope between where the wagon appeared and its village. It goes to whoever drops it there.
+- A train may be any length, and can't push a wagon that it hasn't coupled.
+- At a village's points, if a wagon touches the train on each track, `collect` takes the siding's.
+- `siding` with no number does nothing if no siding lies ahead. With a number, it then acts as `go`.
+- A round runs as soon as everyone has sent orders. Until then, new orders replace the earlier ones, and rivals aren't told of that.
+- Orders that arrive just after a round has run count for the next one. The reply names the round.
+- A player who has sent nothing when time is up waits three times. After three such rounds in a row, they're out.
+- A player who leaves or is put out can't win. Their engine is taken off, and their wagons are left loose where they stood.
+- The game ends early when fewer than two players remain, and the one who's left wins. Equal earnings are a tie.
+- `games` lists the first 20 games that have room, by name.
+- A player who leaves over 64 KB of messages waiting is disconnected.
