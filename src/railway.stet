@@ -145,6 +145,7 @@ pub fn Railway.carry_out(edit self, engine: Engine, order: Order) -> Outcome {
   claim @trains.has(engine)
   claim obeys_slope_rule((old @trains)[engine], order, @trains[engine])
   claim obeys_coupling_rule((old @trains)[engine], order, result, @trains[engine])
+  claim obeys_wagon_rule(old self, (old @trains)[engine], order, result, self)
   claim every payee: Engine {
     @earnings(payee)
       == (old self).earnings(payee)
@@ -201,13 +202,88 @@ spec fn is_extended(short: Train, side: Side, wagon: Wagon, long: Train) -> Bool
   }
 }
 
+// Only `collect` and `drop` change the loose wagons.
+spec fn obeys_wagon_rule(
+  before: Railway,
+  train: Train,
+  order: Order,
+  outcome: Outcome,
+  after: Railway,
+) -> Bool {
+  match order {
+    :collect(end) => obeys_collect_rule(before, train, train.side_of(end), outcome, after)
+    :drop(end) => obeys_drop_rule(before, train, train.side_of(end), outcome, after)
+    else => identical(after.loose, before.loose)
+  }
+}
+
+// `collect` takes the loose wagon that touches that end, whenever there is one.
+spec fn obeys_collect_rule(
+  before: Railway,
+  train: Train,
+  side: Side,
+  outcome: Outcome,
+  after: Railway,
+) -> Bool {
+  place = touching_wagon(before, train, side)
+    else return outcome is :nothing_to_collect and identical(after.loose, before.loose)
+
+  outcome is :collected(wagon)
+    and before.loose.get(place) == wagon
+    and changes_just(before, place, none, after)
+}
+
+// At a village's points, the siding's wagon comes before the main line's.
+spec fn touching_wagon(railway: Railway, train: Train, side: Side) -> Place? {
+  end = train.columns().end(side)
+  column = end + side.step
+  if village_columns.has(column) and not village_columns.has(end) {
+    in_siding = Place { track: :siding(train.slope), column }
+    on_main_line = Place { track: :main(train.slope), column }
+    if railway.loose.has(in_siding) { return in_siding }
+    return if railway.loose.has(on_main_line) { on_main_line } else { none }
+  }
+
+  place = try track.place_at(train.slope, train.lane, column)
+  if railway.loose.has(place) { place } else { none }
+}
+
+// `drop` uncouples the wagon at that end, whenever there is one. Unless that delivers it, it stays
+// where it stood.
+spec fn obeys_drop_rule(
+  before: Railway,
+  train: Train,
+  side: Side,
+  outcome: Outcome,
+  after: Railway,
+) -> Bool {
+  match train.vehicle_at(side) {
+    :engine => outcome is :nothing_to_drop and identical(after.loose, before.loose)
+    :wagon(wagon) if is_in_village(train, side, wagon.destination) =>
+      outcome == :delivered(wagon) and identical(after.loose, before.loose)
+    :wagon(wagon) => outcome == :dropped(wagon)
+      and track.place_at(train.slope, train.lane, train.columns().end(side)) is some(place)
+      and changes_just(before, place, wagon, after)
+  }
+}
+
+// Whether `wagon` is now what's loose at `place`, and all other loose wagons are as they were.
+spec fn changes_just(before: Railway, place: Place, wagon: Wagon?, after: Railway) -> Bool {
+  every other: Place {
+    after.loose.get(other) == if other == place { wagon } else { before.loose.get(other) }
+  }
+}
+
+spec fn is_in_village(train: Train, side: Side, village: Slope) -> Bool {
+  train.slope == village and village_columns.has(train.columns().end(side))
+}
+
 // Dropping a wagon in its own village earns its fare, and nothing else earns anything.
 spec fn pay_due(train: Train, order: Order) -> Int {
   :drop(end) = order else return 0
   side = train.side_of(end)
   :wagon(wagon) = train.vehicle_at(side) else return 0
-  is_there = train.slope == wagon.destination and village_columns.has(train.columns().end(side))
-  if is_there { wagon.fare } else { 0 }
+  if is_in_village(train, side, wagon.destination) { wagon.fare } else { 0 }
 }
 
 fn distance_to_end_of_siding(train: Train) -> Distance? {

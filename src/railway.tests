@@ -118,6 +118,24 @@ test "a wagon in the siding can't be collected from the main line" {
   expect not railway.is_siding_empty(:belen)
 }
 
+test "at the points, the siding's wagon is collected before the main line's" {
+  var railway = two_trains()
+  railway.add_wagon(:belen, :espinar, 40)
+
+  // This leaves a wagon on each track of column 8, and the engine on column 7.
+  railway.obey(1, [:go(2), :drop(:rear), :change_ends, :siding(none), :collect(:front)])
+  railway.obey(1, [:change_ends, :go(1), :drop(:rear)])
+  expect railway.loose.keys().map(place => place.column) == [8, 8]
+
+  // It doesn't matter which track the engine last tried.
+  railway.obey(1, [:change_ends, each(Order.go(1), Order.siding(1)), :collect(:front)])
+  expect railway.makeup(1) == "Ee"
+
+  // Once that one is out of the way, the main line's can be reached.
+  railway.obey(1, [:go(2), :drop(:front), :change_ends, :go(2), :collect(:rear)])
+  expect railway.makeup(1) == "Ec"
+}
+
 test "a train that's longer than the dead end can't change slopes there" {
   var railway = two_trains()
   railway.obey(1, [:go(3), :change_ends])
