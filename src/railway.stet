@@ -1,6 +1,6 @@
 // Everything that's on the line, and how an order changes it.
 import ./orders { Distance, End, Order }
-import ./track { Lane, Place, Side, Slope, village_columns }
+import ./track { DeadEnd, Lane, Place, Side, Slope, village_columns }
 import ./train { Fare, Train, Vehicle, Wagon }
 
 // The number on a player's engine.
@@ -143,6 +143,7 @@ pub fn Railway.carry_out(edit self, engine: Engine, order: Order) -> Outcome {
   }
 
   claim @trains.has(engine)
+  claim obeys_moving_rule(old self, (old @trains)[engine], order, result, @trains[engine])
   claim obeys_slope_rule((old @trains)[engine], order, @trains[engine])
   claim obeys_coupling_rule((old @trains)[engine], order, result, @trains[engine])
   claim obeys_wagon_rule(old self, (old @trains)[engine], order, result, self)
@@ -173,15 +174,50 @@ pub fn Railway.carry_out(edit self, engine: Engine, order: Order) -> Outcome {
   }
 }
 
+// Only a run moves a vehicle, and it never jumps over anything or across to the other lane.
+spec fn obeys_moving_rule(
+  railway: Railway,
+  before: Train,
+  order: Order,
+  outcome: Outcome,
+  after: Train,
+) -> Bool {
+  match outcome {
+    :ran(_, _) => order is :go(_) | :siding(_)
+      and after.heading == before.heading
+      and is_path_clear(railway, before, after)
+      and every place: Place {
+        if before.covers(place) {
+          track.place_at(after.slope, after.lane, place.column) == place
+        }
+      }
+    :collected(_) => covers_all_of(after, before)
+    :dropped(_) | :delivered(_) => covers_all_of(before, after)
+    else => covers_all_of(before, after) and covers_all_of(after, before)
+  }
+}
+
+spec fn covers_all_of(train: Train, other: Train) -> Bool {
+  every place: Place {
+    if other.covers(place) { train.covers(place) }
+  }
+}
+
 // A train changes slopes exactly when it's told to while all of it is in a dead end, and no
 // vehicle moves as it does.
 spec fn obeys_slope_rule(before: Train, order: Order, after: Train) -> Bool {
   if order is :change_slope and train.is_all_in_dead_end(before) {
     after.slope != before.slope
+      and has_room_between(before.slope, after.slope, before.vehicles.size)
       and every place: Place { after.covers(place) == before.covers(place) }
   } else {
     after.slope == before.slope
   }
+}
+
+// Whether a dead end joins these slopes, and is long enough for this many vehicles.
+spec fn has_room_between(from: Slope, to: Slope, vehicle_count: Int) -> Bool {
+  DeadEnd.all.any(dead_end => track.joins(dead_end, from, to) and vehicle_count <= dead_end.size)
 }
 
 // A train's vehicles keep their order. One wagon may come or go, at the end that was named.

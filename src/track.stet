@@ -99,6 +99,32 @@ pub fn place_at(slope: Slope, lane: Lane, column: Int) -> Place? {
   Place { track, column }
 }
 
+// Trains can only halt each other where their routes give the same place. A slope's lanes part just
+// in its village, and two slopes meet just in the dead end between them.
+pub proof fn where_routes_meet(
+  slope: Slope,
+  lane: Lane,
+  other_slope: Slope,
+  other_lane: Lane,
+  column: Int,
+) {
+  require reach(slope).has(column)
+
+  claim (place_at(slope, lane, column) == place_at(other_slope, other_lane, column))
+    == if slope == other_slope {
+      lane == other_lane or not village_columns.has(column)
+    } else {
+      DeadEnd.all.any(
+        dead_end => joins(dead_end, slope, other_slope) and dead_end.columns().has(column)
+      )
+    }
+}
+
+pub spec fn joins(dead_end: DeadEnd, slope: Slope, other: Slope) -> Bool {
+  (slope == dead_end.below and other == dead_end.above)
+    or (slope == dead_end.above and other == dead_end.below)
+}
+
 pub fn Place.village(self) -> Slope? {
   match @track {
     :main(slope) | :siding(slope) if village_columns.has(@column) => slope

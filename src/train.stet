@@ -106,6 +106,14 @@ pub fn Train.place_of(self, index: Int) -> Place {
   place_at(@slope, @lane, @west_column + index) else panic("a train is always on the track")
 }
 
+// The railway's claims are about the track that a train covers. This makes them about vehicles:
+// each has a length to itself, and the train covers just those.
+pub proof fn covers_its_vehicles(train: Train, place: Place) {
+  spec index = place.column - train.west_column
+  claim train.covers(place) == (0 <= index < train.vehicles.size and train.place_of(index) == place)
+  claim every i in 0..train.vehicles.size { train.place_of(i).column == train.west_column + i }
+}
+
 pub fn Train.place_of_end(self, side: Side) -> Place {
   @place_of(if side is :west { 0 } else { @vehicles.size - 1 })
 }
