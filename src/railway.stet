@@ -93,8 +93,14 @@ pub fn Railway.remove_engine(edit self, engine: Engine) {
   }
 
   claim @deliveries == old @deliveries
+  claim every place: Place { @loose.get(place) == wagon_left_at(old self, engine, place) }
 
   while @trains[engine].vehicles.size > 1 {
+    invariant @trains.has(engine)
+    invariant every place: Place {
+      wagon_left_at(self, engine, place) == wagon_left_at(old self, engine, place)
+    }
+
     @leave_wagon(engine, if @trains[engine].vehicle_at(:west) is :engine { :east } else { :west })
   }
 
@@ -102,9 +108,24 @@ pub fn Railway.remove_engine(edit self, engine: Engine) {
   @trains.swap_remove(engine)
 }
 
+// The wagon at this place that's either loose or in this engine's train.
+pub spec fn wagon_left_at(railway: Railway, engine: Engine, place: Place) -> Wagon? {
+  if railway.trains.get(engine) is some(train)
+      and train.covers(place)
+      and train.vehicles.get(place.column - train.west_column) is some(:wagon(wagon)) {
+    return wagon
+  }
+
+  railway.loose.get(place)
+}
+
 // Uncouples the wagon at one end, and leaves it loose.
 fn Railway.leave_wagon(edit self, engine: Engine, side: Side) {
   require @trains.has(engine)
+
+  claim every place: Place {
+    wagon_left_at(self, engine, place) == wagon_left_at(old self, engine, place)
+  }
 
   train = @trains[engine]
   :wagon(wagon) = train.vehicle_at(side) else panic("there's no wagon at that end")
@@ -116,6 +137,10 @@ fn Railway.leave_wagon(edit self, engine: Engine, side: Side) {
 // Puts a new wagon in the middle of a village's siding.
 pub fn Railway.add_wagon(edit self, slope: Slope, destination: Slope, fare: Fare) {
   require @is_siding_empty(slope)
+
+  claim identical(@trains, old @trains) and @deliveries == old @deliveries
+  claim @loose.size == (old @loose).size + 1
+  claim every other, wagon in old @loose { @loose.get(other) == wagon }
 
   place = Place { track: :siding(slope), column: village_columns.first + 1 }
   @loose[place] = Wagon { id: @next_wagon_id, destination, fare }
