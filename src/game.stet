@@ -49,6 +49,8 @@ const first_jobs: List<(Slope, Slope)> = [
 pub fn Game.new(players: [Text], seed: u64) -> Game {
   require min_players <= players.size <= max_players
 
+  claim is_stocked(result.railway)
+
   var railway = Railway(), seats = List<Seat>()
   for i, player in players {
     (slope, destination) = first_jobs[i]
@@ -67,8 +69,15 @@ fn fare_between(origin: Slope, destination: Slope) -> Fare {
   10 + 10 * (Int(destination) - Int(origin)).abs()
 }
 
+pub spec fn is_stocked(railway: Railway) -> Bool {
+  railway.loose.size >= 4 or every slope: Slope { not railway.is_siding_empty(slope) }
+}
+
 // Puts wagons in empty sidings, until enough are loose.
 fn Game.offer_wagons(edit self) {
+  claim is_stocked(@railway)
+  claim @railway.loose.size <= max((old @railway).loose.size, 4)
+
   while @railway.loose.size < wagons_on_offer {
     origin = @rng.choice(Slope.all.filter(slope => @railway.is_siding_empty(slope))) else return
     destination =
@@ -109,6 +118,8 @@ pub fn Game.is_over(self) -> Bool { @round > round_count or @seats.size < min_pl
 // sent none waits.
 pub fn Game.play_round(edit self) -> List<Move> {
   require not @is_over()
+
+  claim @is_over() or is_stocked(@railway)
 
   var moves = List<Move>()
   for step in 0..orders_per_round {

@@ -16,6 +16,46 @@ test "a game starts with a train for each player, and four loose wagons" {
   }
 }
 
+test "each engine starts in its own village, and can deliver its first wagon unhindered" {
+  var game = Game(players(4), 1)
+  expect game.seats.map(seat => (seat.player, seat.engine, game.railway.trains[seat.engine].slope))
+    == [("ann", 1, :belen), ("bob", 2, :dorada), ("cat", 3, :arani), ("dan", 4, :espinar)]
+
+  for player in ["ann", "bob"] { game.send(player, "go, switch, go 6") }
+  for player in ["cat", "dan"] { game.send(player, "go, switch, go 5") }
+  _ = game.play_round()
+  for player in players(4) { game.send(player, "drop front, wait, wait") }
+  _ = game.play_round()
+
+  deliveries = game.railway.deliveries.sorted_by(delivery => delivery.engine)
+  expect deliveries.map(each => (each.engine, each.wagon.destination, each.wagon.fare))
+    == [(1, :chicla, 20), (2, :chicla, 20), (3, :belen, 20), (4, :dorada, 20)]
+}
+
+test "a wagon that's collected is replaced before the next round" {
+  var game = Game(players(2), u64(each(0..10)))
+  new_wagons = if game.railway.is_siding_empty(:belen) { 0 } else { 1 }
+  game.send("ann", "go 3, reverse, siding")
+  _ = game.play_round()
+  expect game.railway.next_wagon_id == 6
+
+  game.send("ann", "collect front, wait, wait")
+  _ = game.play_round()
+  expect game.railway.next_wagon_id == 6 + new_wagons
+  expect game.railway.loose.size == 4
+}
+
+test "a new wagon may be in any siding, and bound for any other village" {
+  var jobs = Set<(Slope?, Slope)>()
+  for seed in 0..50 {
+    for place, wagon in Game(players(2), u64(seed)).railway.loose {
+      jobs.add((place.village(), wagon.destination))
+    }
+  }
+
+  expect jobs.size == 5 * 4
+}
+
 test "orders are interleaved, and the first move passes on each round" {
   var game = Game(players(3), 1)
   game.send("cat", "go 1, go 2, go 3")

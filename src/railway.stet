@@ -148,6 +148,8 @@ pub fn Railway.add_wagon(edit self, slope: Slope, destination: Slope, fare: Fare
 }
 
 pub fn Railway.is_siding_empty(self, slope: Slope) -> Bool {
+  claim result == every column in 8..=10 { is_clear(self, Place { track: :siding(slope), column }) }
+
   for column in village_columns.first..village_columns.last + 1 {
     if @obstacle_at(Place { track: :siding(slope), column }) is not none { return false }
   }
