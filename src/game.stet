@@ -33,6 +33,10 @@ pub type Game {
   pub readonly round: Int = 1,
   rng: random.Rng,
 }
+  // Each player has a train of their own, and no train is left on the line without a player.
+  claim every engine: Engine {
+    @seats.count(seat => seat.engine == engine) == if @railway.trains.has(engine) { 1 } else { 0 }
+  }
 
 // An order that has run.
 pub data Move { player: Text, order: Order, outcome: Outcome }
@@ -87,6 +91,8 @@ fn Game.offer_wagons(edit self) {
 }
 
 fn Game.position_of(self, player: Str) -> Int {
+  claim 0 <= result < @seats.size and @seats[result].player == player
+
   @seats.find_where(seat => seat.player == player) else panic("the player isn't in this game")
 }
 
@@ -96,6 +102,13 @@ pub fn Game.seat_of(self, player: Str) -> read Seat { @seats[@position_of(player
 pub fn Game.submit(edit self, player: Str, plan: Plan) {
   // Nothing on the line gives the orders away.
   claim identical(@railway, old @railway)
+
+  // They're kept for this player alone.
+  spec at = (old self).position_of(player)
+  claim @seats.size == (old @seats).size
+  claim every i, seat in old @seats {
+    @seats[i] == if i == at { Seat { ..seat, plan } } else { seat }
+  }
 
   @seats[@position_of(player)].plan = plan
 }
@@ -119,11 +132,30 @@ pub fn Game.is_over(self) -> Bool { @round > round_count or @seats.size < min_pl
 pub fn Game.play_round(edit self) -> List<Move> {
   require not @is_over()
 
+  // Each train is given just its own player's orders, and each of those runs in its turn.
+  claim before Railway.carry_out(_, engine, order) {
+    any seat in old @seats { seat.engine == engine and orders_of(seat).has(order) }
+  }
+
+  claim result.map(move => (move.player, move.order)) == turns(old @seats, 3)
+
+  // The first move passes to the next player.
+  claim @round == old @round + 1
+  claim @seats.size == (old @seats).size
+  claim every i, seat in old @seats {
+    is_carried_over(seat, @seats[if i == 0 { @seats.size - 1 } else { i - 1 }])
+  }
+
   claim @is_over() or is_stocked(@railway)
 
   var moves = List<Move>()
   for step in 0..orders_per_round {
-    for seat in @seats {
+    invariant moves.map(move => (move.player, move.order)) == turns(@seats, step)
+
+    for i, seat in @seats {
+      invariant moves.map(move => (move.player, move.order))
+        == turns(@seats, step) + turn(@seats[..i], step)
+
       order: Order = if seat.plan is some(plan) { plan[step] } else { :wait }
       moves.push(Move {
         player: seat.player,
@@ -143,6 +175,24 @@ pub fn Game.play_round(edit self) -> List<Move> {
   @round += 1
   if not @is_over() { @offer_wagons() }
   moves
+}
+
+spec fn orders_of(seat: Seat) -> [Order] { seat.plan else [:wait, :wait, :wait] }
+
+// One order from each player.
+spec fn turn(seats: [Seat], step: Int) -> [(Text, Order)] {
+  seats.map(seat => (seat.player, orders_of(seat).get(step) else :wait))
+}
+
+spec fn turns(seats: [Seat], count: Int) -> [(Text, Order)] {
+  if count <= 0 { [] } else { turns(seats, count - 1) + turn(seats, count - 1) }
+}
+
+// A round uses up a player's orders. Having sent some clears their count of missed rounds.
+spec fn is_carried_over(before: Seat, after: Seat) -> Bool {
+  (after.player, after.engine) == (before.player, before.engine)
+    and after.plan is none
+    and after.missed_rounds == if before.plan is none { before.missed_rounds + 1 } else { 0 }
 }
 
 // Runs one player's orders on a copy of the line. It isn't given the game, so it can't reveal

@@ -148,3 +148,12 @@ test "a player is absent after missing three rounds in a row" {
 
   expect game.absent_players() == ["ann"]
 }
+
+test "missed rounds that aren't in a row don't add up" {
+  var game = Game(players(2), 1)
+  while not game.is_over() {
+    if game.round % 3 == 0 { game.send("bob", "wait, wait, wait") }
+    _ = game.play_round()
+    expect not game.absent_players().has("bob")
+  }
+}
