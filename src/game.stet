@@ -115,6 +115,10 @@ pub fn Game.submit(edit self, player: Str, plan: Plan) {
 
 // The player gives up their engine, their orders and their chance to win.
 pub fn Game.remove_player(edit self, player: Str) {
+  // The others keep their turns and their orders.
+  spec at = (old self).position_of(player)
+  claim @seats == (old @seats)[..at] + (old @seats)[at + 1..]
+
   seat = @seats.remove(@position_of(player))
   @railway.remove_engine(seat.engine)
 }
@@ -131,6 +135,9 @@ pub fn Game.is_over(self) -> Bool { @round > round_count or @seats.size < min_pl
 // sent none waits.
 pub fn Game.play_round(edit self) -> List<Move> {
   require not @is_over()
+
+  // No orders can keep the server busy for ever.
+  claim terminates
 
   // Each train is given just its own player's orders, and each of those runs in its turn.
   claim before Railway.carry_out(_, engine, order) {
@@ -208,6 +215,13 @@ pub fn rehearse(take railway: Railway, seat: Seat, all: [Order]) -> (Railway, Li
 
 // Those who have earned the most.
 pub fn Game.leaders(self) -> List<Text> {
+  spec most = @seats.map(seat => @railway.earnings(seat.engine)).max()
+  claim every player: Text {
+    result.has(player) == any seat in @seats {
+      seat.player == player and @railway.earnings(seat.engine) == most
+    }
+  }
+
   @seats
     .filter(
       seat => @seats.all(other => @railway.earnings(other.engine) <= @railway.earnings(seat.engine))

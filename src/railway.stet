@@ -373,6 +373,7 @@ fn Railway.run(edit self, engine: Engine, wanted_lane: Lane, limit: Distance?) -
   lane = if train.may_take(wanted_lane) { wanted_lane } else { train.lane }
   var distance: Size = 0, halted_by: Obstacle? = none
   while distance != limit and halted_by is none {
+    decreases (track.reach(train.slope).last - distance, if halted_by is none { 1 } else { 0 })
     invariant train.place_beyond(train.heading, lane, distance) is not none
     invariant every column: Int {
       if is_within(train, distance, column) {
