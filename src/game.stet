@@ -53,6 +53,8 @@ const first_jobs: List<(Slope, Slope)> = [
 pub fn Game.new(players: [Text], seed: u64) -> Game {
   require min_players <= players.size <= max_players
 
+  claim result.round == 1 and result.seats.map(seat => seat.player) == players
+  claim every seat in result.seats { not seat.has_plan() and seat.missed_rounds == 0 }
   claim is_stocked(result.railway)
 
   var railway = Railway(), seats = List<Seat>()
@@ -153,6 +155,7 @@ pub fn Game.play_round(edit self) -> List<Move> {
     is_carried_over(seat, @seats[if i == 0 { @seats.size - 1 } else { i - 1 }])
   }
 
+  claim every seat in @seats { not seat.has_plan() }
   claim @is_over() or is_stocked(@railway)
 
   var moves = List<Move>()

@@ -31,6 +31,31 @@ pub type Lobby {
   games: Table<Text, Game> = Table(),
   deadlines: Table<Text, MonotonicTime> = Table(),  // for the current round of each of `games`
 }
+  claim every name: Text { not (@gatherings.has(name) and @games.has(name)) }
+  claim every method except [open_round] {
+    every name: Text { keeps_deadline(old self, name, self) }
+  }
+  claim every method except [unseat] {
+    every name: Text {
+      if is_stalled(self, name) { is_stalled(old self, name) }
+    }
+  }
+
+// Each round gets a deadline as it opens, and nothing moves that until the round has run.
+pub spec fn keeps_deadline(before: Lobby, name: Str, after: Lobby) -> Bool {
+  game = after.games.get(name) else return true
+  if before.games.get(name) is some(earlier) and game.round <= earlier.round {
+    after.deadlines.get(name) == before.deadlines.get(name)
+  } else {
+    after.deadlines.has(name)
+  }
+}
+
+// Whether a game is waiting although it's over, or has everyone's orders.
+pub spec fn is_stalled(lobby: Lobby, name: Str) -> Bool {
+  game = lobby.games.get(name) else return false
+  game.round > 24 or game.seats.size < 2 or game.seats.all(seat => seat.has_plan())
+}
 
 pub shared port Shared = SharedState<Lobby>
 
@@ -149,6 +174,10 @@ fn Lobby.start(edit self, edit tx: Tx, name: Str) {
 }
 
 fn Lobby.open_round(edit self, edit tx: Tx, name: Str) {
+  claim any Clock.monotonic returned now { @deadlines.get(name) == now + @round_time }
+  claim @deadlines.has(name)
+  claim identical(@games, old @games) and spares_other_games(old self, name, self)
+
   @deadlines.put(name, Clock.monotonic() + @round_time)
   @tell_all(edit tx, name, @situation(name))
 }
@@ -166,24 +195,61 @@ fn Lobby.submit(edit self, edit tx: Tx, player: Str, plan: Plan) {
 }
 
 fn Lobby.play_round(edit self, edit tx: Tx, name: Str) {
+  claim has_moved_on(old self, name, self) and not is_stalled(self, name)
+  claim spares_other_games(old self, name, self)
+
   edit game = @games.at_to_edit(name)
   round = game.round
   moves = game.play_round()
   @tell_all(edit tx, name, "\nRound {round} ran:\n{report.moves(moves)}")
   for player in @games.at(name).absent_players() {
+    invariant @games.get(name)?.round == round + 1
+    invariant every seat in @games.at(name).seats { not seat.has_plan() }
+    invariant spares_other_games(old self, name, self)
+
     @tell(edit tx, player, "You've missed {max_missed_rounds} rounds in a row, so you're out.")
     @unseat(edit tx, player, name)
   }
 
+  prove @games.at(name).is_over() or not @games.at(name).seats[0].has_plan()
   if @games.at(name).is_over() { @finish(edit tx, name) } else { @open_round(edit tx, name) }
 }
 
+// Whether a game has gone on to its next round, or has ended.
+pub spec fn has_moved_on(before: Lobby, name: Str, after: Lobby) -> Bool {
+  game = after.games.get(name) else return true
+  before.games.get(name)?.round == game.round - 1
+}
+
+spec fn spares_other_games(before: Lobby, name: Str, after: Lobby) -> Bool {
+  every other: Text {
+    if other != name {
+      identical(after.games.get(other), before.games.get(other))
+        and after.deadlines.get(other) == before.deadlines.get(other)
+    }
+  }
+}
+
+pub spec fn is_overdue(lobby: Lobby, name: Str, now: MonotonicTime) -> Bool {
+  lobby.deadlines.get(name) is some(deadline) and deadline <= now
+}
+
 pub fn Lobby.overdue_games(self, now: MonotonicTime) -> List<Text> {
+  claim every name: Text {
+    if is_overdue(self, name, now) { result.has(name) }
+  }
+
   @deadlines.keys_where((_, deadline) => deadline <= now)
 }
 
 // This looks at the deadline again, since the round may have run since `overdue_games` listed it.
 pub fn Lobby.play_if_overdue(edit self, edit tx: Tx, name: Str, now: MonotonicTime) {
+  claim if is_overdue(old self, name, now) {
+    has_moved_on(old self, name, self)
+  } else {
+    identical(self, old self)
+  }
+
   if @deadlines.get(name) is some(deadline) and deadline <= now { @play_round(edit tx, name) }
 }
 
@@ -209,12 +275,19 @@ fn Lobby.withdraw(edit self, edit tx: Tx, player: Str, name: Str) {
 }
 
 fn Lobby.unseat(edit self, edit tx: Tx, player: Str, name: Str) {
+  claim @games.has(name) and @games.get(name)?.round == (old @games).get(name)?.round
+  claim every seat in @games.at(name).seats { (old @games).at(name).seats.has(seat) }
+  claim spares_other_games(old self, name, self)
+
   @visits.at_to_edit(player).game_name = none
   @games.at_to_edit(name).remove_player(player)
   @tell_all(edit tx, name, "{player} left, and their engine is off the line.")
 }
 
 fn Lobby.finish(edit self, edit tx: Tx, name: Str) {
+  claim not @games.has(name) and not @deadlines.has(name)
+  claim spares_other_games(old self, name, self)
+
   game = @games.at(name)
   @tell_all(
     edit tx,

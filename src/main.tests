@@ -242,6 +242,47 @@ test "a round that runs early gives the next one its full time" with scenarios {
   })
 }
 
+test "nothing that a player does puts off the end of a round" with scenarios {
+  (player, line) = each(
+    ("ann", "go 2, wait, wait"),  // new orders in place of earlier ones
+    ("bob", "go 2, wait, wait"),
+    ("bob", "map\ntry go\nhelp\ngames\nstart\njoin andes\ngo, fly, go"),
+    ("bob", "leave"),
+    ("bob", "quit"),
+    ("eve", "eve\njoin andes"),
+  )
+  with_server(() => {
+    start_game("andes", ["ann", "bob", "cat"])
+    _ = send("ann", "wait, wait, wait")
+    wait(100s)
+    _ = send(player, line)
+    expect not receive("cat").contains("Round 1 ran")
+    wait(20s)
+    expect receive("cat").contains("Round 1 ran")
+  })
+}
+
+test "each game's round runs within a second of the time that --round-time gives" with scenarios {
+  scenarios.run(main, settings: ["--listen", "127.0.0.1:8090", "--round-time", "45s"], () => {
+    for player in ["ann", "bob"] { _ = send(player, "{player}\njoin andes") }
+    for player in ["cat", "dan"] { _ = send(player, "{player}\njoin alps") }
+    since = checkpoint()
+    for player in ["ann", "cat"] {
+      expect send(player, "start").ends_with("due in 45 seconds.\n")
+    }
+
+    wait(30s)
+    expect send("ann", "map").ends_with("due in 15 seconds.\n")
+
+    for player in ["ann", "cat"] {
+      expect write_bytes(player, "", 1m).bytes().contains("Round 1 ran")
+
+      // Each of this scene's reads adds 100 ms.
+      expect 45_000 <= checkpoint().at - since.at <= 46_300
+    }
+  })
+}
+
 test "a player who misses three rounds in a row is put out" with scenarios {
   with_server(() => {
     start_game("andes", ["ann", "bob", "cat"])
