@@ -107,7 +107,7 @@ pub fn Game.submit(edit self, player: Str, plan: Plan) {
 
   // They're kept for this player alone.
   spec at = (old self).position_of(player)
-  claim @seats.size == (old @seats).size
+  claim @seats.map(seat => seat.player) == (old @seats).map(seat => seat.player)
   claim every i, seat in old @seats {
     @seats[i] == if i == at { Seat { ..seat, plan } } else { seat }
   }

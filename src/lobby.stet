@@ -1,5 +1,7 @@
 // The state that all connections share: who is here, the games that they're in, and what each of
 // them has yet to be sent.
+part secrecy
+
 import shared_state { SharedState, Table, Tx, Visitor }
 import tasks
 import ./commands { Command, Refusal }
@@ -78,12 +80,25 @@ pub fn Lobby.arrive(edit self, player: Name) -> Bool {
 }
 
 pub fn Lobby.depart(edit self, edit tx: Tx, player: Str) {
+  claim before Game.play_round(game) {
+    every seat in game.seats { seat.has_plan() }
+  }
+
   if @visits.at(player).game_name is some(name) { @withdraw(edit tx, player, name) }
   @visits.remove(player)
 }
 
 // Replies and news both go through here, so a player sees them in the order that they happened.
 pub fn Lobby.tell(edit self, edit tx: Tx, player: Str, message: Str) {
+  claim every other: Text {
+    view_of(self, other)
+      == if other == player {
+        told(view_of(old self, other), message)
+      } else {
+        view_of(old self, other)
+      }
+  }
+
   edit outbox = @visits.at_to_edit(player).outbox
   if outbox.text.size + message.size >= max_outbox_size { outbox.has_overflowed = true }
   if not outbox.has_overflowed { outbox.text.add("{message}\n") }
@@ -91,7 +106,14 @@ pub fn Lobby.tell(edit self, edit tx: Tx, player: Str, message: Str) {
 }
 
 fn Lobby.tell_all(edit self, edit tx: Tx, name: Str, message: Str) {
-  for player in @players_in(name) { @tell(edit tx, player, message) }
+  claim tells_just(old self, (old self).players_in(name), message, self)
+
+  players = @players_in(name)
+  for i, player in players {
+    invariant tells_just(old self, players[..i], message, self)
+
+    @tell(edit tx, player, message)
+  }
 }
 
 pub fn Lobby.has_output(self, player: Str) -> Bool { @visits.at(player).outbox != Outbox {} }
@@ -101,6 +123,14 @@ pub fn Lobby.take_outbox(edit self, player: Str) -> Outbox {
 }
 
 pub fn Lobby.obey(edit self, edit tx: Tx, player: Str, command: Command) {
+  claim if command is :submit(_) { reveals_only_readiness(old self, player, self) }
+  claim if succeeds and command is :submit(plan) { only_stores(old self, player, plan, self) }
+
+  // No command runs a round, even on a copy, while someone may still send orders for it.
+  claim before Game.play_round(game) {
+    every seat in game.seats { seat.has_plan() }
+  }
+
   match command {
     :help => @tell(edit tx, player, commands.help.trim_end())
     :games => @tell(edit tx, player, @list_gatherings())
@@ -183,6 +213,9 @@ fn Lobby.open_round(edit self, edit tx: Tx, name: Str) {
 }
 
 fn Lobby.submit(edit self, edit tx: Tx, player: Str, plan: Plan) {
+  claim reveals_only_readiness(old self, player, self)
+  claim if succeeds { only_stores(old self, player, plan, self) }
+
   name = @running_game_name_of(player)
   edit game = @games.at_to_edit(name)
   is_first_plan = not game.seat_of(player).has_plan()
@@ -190,9 +223,11 @@ fn Lobby.submit(edit self, edit tx: Tx, player: Str, plan: Plan) {
   @tell(edit tx, player, "Your orders for round {game.round}: {orders.to_line(plan)}")
 
   // The others don't hear of a change of mind, which would also let a player flood them.
-  if is_first_plan { @tell_all(edit tx, name, "{player} is ready.") }
+  if is_first_plan { @tell_all(edit tx, name, ready_notice(player)) }
   if @games.at(name).has_all_plans() { @play_round(edit tx, name) }
 }
+
+fn ready_notice(player: Str) -> Text { "{player} is ready." }
 
 fn Lobby.play_round(edit self, edit tx: Tx, name: Str) {
   claim has_moved_on(old self, name, self) and not is_stalled(self, name)

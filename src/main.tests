@@ -1,7 +1,9 @@
 // These tests run the real main on a simulated network and clock, so a wait takes no time and a
 // race can be repeated.
+import clock { FakeRandom }
 import tasks
 import server/scenarios { checkpoint, close, send_sigterm, wait, write_bytes }
+import ./orders { Plan }
 
 fn with_server(scenario: fn()) {
   scenarios.run(main, settings: ["--listen", "127.0.0.1:8090"], scenario)
@@ -177,6 +179,44 @@ test "what a rival sees doesn't depend on my orders" with scenarios {
     expect receive("bob") == "ann is ready.\n"
     expect without_clock(send("bob", probe)) == before
   })
+}
+
+// All that the others are sent, in a round where Ann sends these plans and then goes before it
+// runs. Eve isn't in the game.
+fn overheard(plans: [Plan], parting: Str) -> Text {
+  var heard = ""
+  with Random = FakeRandom {} {  // Each call gets the same wagons.
+    with_server(() => {
+      start_game("andes", ["ann", "bob", "cat"])
+      sign_in("eve")
+      for plan in plans {
+        line = orders.to_line(plan)
+        expect send("ann", line).contains("Your orders for round 1: {line}\n")
+        for player in ["bob", "cat", "eve"] {
+          heard += send(player, "map\ngames\ntry go, switch, go, collect front\njoin andes\nstart")
+        }
+
+        heard += send("bob", "go, switch, go")
+      }
+
+      _ = send("ann", parting)
+      wait(2m)
+      for player in ["bob", "cat", "eve"] { heard += receive(player) }
+    })
+  }
+
+  expect heard.count("ann is ready.\n") == 2 and heard.count("Round 1 ran") == 2
+  heard
+}
+
+test "nobody can tell what orders I sent, first or last, if they never run" (
+  first: Plan,
+  second: Plan,
+  quits: Bool,
+) with scenarios {
+  parting = if quits { "quit" } else { "leave" }
+  idle: Plan = [:wait, :wait, :wait]
+  expect overheard([first, second], parting) == overheard([idle, idle], parting)
 }
 
 test "orders that arrive at once run one round, and all see the same" with scenarios {

@@ -1,28 +1,30 @@
 // Puts a game into words. Nothing here can read a player's secret orders.
 import ./chart
-import ./game { Game, Move, Seat, rehearse, round_count }
+import ./game { Game, Move, rehearse, round_count }
 import ./orders { Order }
-import ./railway { Obstacle, Outcome, Railway }
+import ./railway { Engine, Obstacle, Outcome, Railway }
 import ./track { Place }
 import ./train { Wagon }
 
 // The chart, and below it a line for each train and each loose wagon.
 pub fn board(game: Game) -> Text {
-  var lines: List<Text> = [chart.draw(game.railway), ""]
-  for seat in game.seats.sorted_by(seat => seat.engine) {
-    lines.push(describe_train(game.railway, seat))
-  }
+  describe_line(game.railway, game.seats.map(seat => (seat.engine, seat.player)))
+}
 
-  for entry in game.railway.loose.entry_list().sorted_by(entry => entry.value.id) {
+// This isn't given the seats, which hold the players' orders.
+fn describe_line(railway: Railway, drivers: [(Engine, Text)]) -> Text {
+  var lines: List<Text> = [chart.draw(railway), ""]
+  for (engine, player) in drivers.sorted() { lines.push(describe_train(railway, engine, player)) }
+  for entry in railway.loose.entry_list().sorted_by(entry => entry.value.id) {
     lines.push("{describe_place(entry.key)}: a wagon for {describe_job(entry.value)}")
   }
 
   lines.join("\n")
 }
 
-fn describe_train(railway: Railway, seat: Seat) -> Text {
-  train = railway.trains[seat.engine]
-  symbols = chart.vehicle_symbols(seat.engine, train).join("=")
+fn describe_train(railway: Railway, engine: Engine, player: Str) -> Text {
+  train = railway.trains[engine]
+  symbols = chart.vehicle_symbols(engine, train).join("=")
   jobs = train.vehicles.filter_map(vehicle => {
     if vehicle is :wagon(wagon) { describe_job(wagon) } else { none }
   })
@@ -33,8 +35,8 @@ fn describe_train(railway: Railway, seat: Seat) -> Text {
     else => "wagons for {jobs.join(", ")}"
   }
 
-  earnings = railway.earnings(seat.engine)
-  "{seat.player} has {earnings} soles, and {symbols} on the {train.slope.village} slope, with {load}"
+  earnings = railway.earnings(engine)
+  "{player} has {earnings} soles, and {symbols} on the {train.slope.village} slope, with {load}"
 }
 
 fn describe_job(wagon: Wagon) -> Text { "{wagon.destination.village} ({wagon.fare})" }

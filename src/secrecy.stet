@@ -1,0 +1,99 @@
+// What it means for orders to stay secret until they run. Sending them tells rivals only that the
+// player is ready, and no report depends on them afterward. Only proofs use this code.
+part of lobby
+
+// All that the lobby holds for one player's connection.
+pub spec data View { text: List<u8>, has_overflowed: Bool, game_name: Text? }
+
+pub spec fn view_of(lobby: Lobby, player: Str) -> View? {
+  visit = try lobby.visits.get(player)
+  View {
+    text: visit.outbox.text.bytes,
+    has_overflowed: visit.outbox.has_overflowed,
+    game_name: visit.game_name,
+  }
+}
+
+// A message is added whole, unless that would leave over 64 KB waiting.
+pub spec fn told(before: View?, message: Str) -> View? {
+  view = try before
+  text = view.text + message.bytes + ['\n']
+  if view.has_overflowed or text.size > 65_536 {
+    View { ..view, has_overflowed: true }
+  } else {
+    View { ..view, text }
+  }
+}
+
+spec fn told_repeatedly(view: View?, message: Str, times: Int) -> View? {
+  if times <= 0 { view } else { told(told_repeatedly(view, message, times - 1), message) }
+}
+
+// Whether these players were told the message, and nobody was told anything else.
+spec fn tells_just(before: Lobby, players: [Text], message: Str, after: Lobby) -> Bool {
+  every player: Text {
+    view_of(after, player)
+      == told_repeatedly(view_of(before, player), message, players.count(each => each == player))
+  }
+}
+
+// Unless a player's orders complete the round, this says exactly what everyone else is told. It
+// isn't given the orders, so that can't depend on them.
+pub spec fn reveals_only_readiness(before: Lobby, player: Str, after: Lobby) -> Bool {
+  if is_last_to_send(before, player) { return true }
+  every rival: Text {
+    times = audience(before, player).count(each => each == rival)
+    rival == player
+      or view_of(after, rival)
+        == told_repeatedly(view_of(before, rival), ready_notice(player), times)
+  }
+}
+
+// A game's players hear of each one's first orders in a round, and nobody hears of replacements.
+spec fn audience(lobby: Lobby, player: Str) -> [Text] {
+  game = game_of(lobby, player) else return []
+  if game.seat_of(player).has_plan() { [] } else { game.seats.map(seat => seat.player) }
+}
+
+// Until then, the orders go into the player's seat, and leave no trace in any other game or list.
+pub spec fn only_stores(before: Lobby, player: Str, plan: Plan, after: Lobby) -> Bool {
+  if is_last_to_send(before, player) { return true }
+  name = before.visits.get(player)?.game_name else return false
+  game = before.games.get(name) else return false
+  identical(after.games.get(name), with_plan(game, player, plan))
+    and spares_other_games(before, name, after)
+    and identical(after.gatherings, before.gatherings)
+}
+
+spec fn is_last_to_send(lobby: Lobby, player: Str) -> Bool {
+  game = game_of(lobby, player) else return false
+  every seat in game.seats { seat.player == player or seat.has_plan() }
+}
+
+spec fn game_of(lobby: Lobby, player: Str) -> Game? {
+  lobby.games.get(try lobby.visits.get(player)?.game_name)
+}
+
+pub fn with_plan(take game: Game, player: Str, plan: Plan) -> Game {
+  game.submit(player, plan)
+  game
+}
+
+// Which orders a player has sent makes no difference to the map, or to what a rival's `try` shows.
+pub fn reports_hide_orders(
+  game: Game,
+  player: Str,
+  plan: Plan,
+  other_plan: Plan,
+  rival: Str,
+  tried: [orders.Order],
+) -> Bool fails nothing {
+  claim result
+
+  one = with_plan(game, player, plan)
+  other = with_plan(game, player, other_plan)
+  report.board(one) == report.board(other)
+    and report.round_heading(one) == report.round_heading(other)
+    and (rival == player
+      or report.rehearsal(one, rival, tried) == report.rehearsal(other, rival, tried))
+}
