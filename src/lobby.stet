@@ -123,6 +123,16 @@ pub fn Lobby.take_outbox(edit self, player: Str) -> Outbox {
 }
 
 pub fn Lobby.obey(edit self, edit tx: Tx, player: Str, command: Command) {
+  claim if refusal_due(old self, player, command) is some(due) {
+    fails refusal and refusal == due
+  } else {
+    succeeds
+  }
+
+  claim if command is :help | :games | :map | :rehearse(_) {
+    goes_unnoticed(old self, player, self)
+  }
+
   claim if command is :submit(_) { reveals_only_readiness(old self, player, self) }
   claim if succeeds and command is :submit(plan) { only_stores(old self, player, plan, self) }
 
@@ -146,6 +156,29 @@ pub fn Lobby.obey(edit self, edit tx: Tx, player: Str, command: Command) {
       @withdraw(edit tx, player, @game_name_of(player))
       @tell(edit tx, player, "You left the game.")
     }
+  }
+}
+
+// Every other command is accepted. This doesn't look inside a game, so no refusal can give away
+// anyone's orders.
+pub spec fn refusal_due(lobby: Lobby, player: Str, command: Command) -> Refusal? {
+  joined = lobby.visits.get(player)?.game_name
+  match (command, joined) {
+    (:help | :games, _) => none
+    (:join(_), some(_)) => :already_in_game
+    (:join(name), none) if lobby.games.has(name) => :already_started
+    (:join(name), none) => if lobby.gatherings.get(name)?.size == 4 { :game_full } else { none }
+    (_, none) => :not_in_game
+    (:start, some(name)) => match lobby.gatherings.get(name) {
+      some(players) => if players.size < 2 { :too_few_players } else { none }
+      none => :already_started
+    }
+    (:map | :submit(_) | :rehearse(_), some(name)) => if lobby.games.has(name) {
+      none
+    } else {
+      :not_started
+    }
+    (:leave, some(_)) => none
   }
 }
 

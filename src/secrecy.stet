@@ -37,6 +37,18 @@ spec fn tells_just(before: Lobby, players: [Text], message: Str, after: Lobby) -
   }
 }
 
+// Whether all that has changed is this player's own messages. People try the orders that they're
+// about to send, so those are secret too.
+pub spec fn goes_unnoticed(before: Lobby, player: Str, after: Lobby) -> Bool {
+  identical(
+    (after.gatherings, after.games, after.deadlines),
+    (before.gatherings, before.games, before.deadlines),
+  )
+    and every rival: Text {
+      rival == player or view_of(after, rival) == view_of(before, rival)
+    }
+}
+
 // Unless a player's orders complete the round, this says exactly what everyone else is told. It
 // isn't given the orders, so that can't depend on them.
 pub spec fn reveals_only_readiness(before: Lobby, player: Str, after: Lobby) -> Bool {
