@@ -1,4 +1,4 @@
-import ./track { Span }
+import ./track { Span, Track }
 
 // Engine 1 is in Belen, on columns 9 and 10, and heads west to climb. Engine 2 is in Chicla, on the
 // same columns, and heads west to descend. So both are bound for the dead end on columns 1 to 4.
@@ -64,6 +64,22 @@ test "a train that's past the points can't hop into the siding" {
   expect railway.carry_out(1, :go(none)) == :ran(6, :train(2))
   expect railway.carry_out(1, :siding(none)) == :no_siding_ahead
   expect railway.carry_out(1, :siding(3)) == :ran(0, :train(2))
+}
+
+test "the order chooses the lane, whichever the train took last" {
+  var railway = two_trains()
+  railway.obey(1, [:go(3), each(Order.go(1), Order.siding(1)), :change_ends])
+  (order, track) = each((Order.go(2), Track.main(:belen)), (Order.siding(2), Track.siding(:belen)))
+  expect railway.carry_out(1, order) == :ran(2, none)
+  expect railway.trains[1].place_of_end(:east) == Place { track, column: 8 }
+}
+
+test "heading away from the village, siding acts as go, but only with a number" {
+  var railway = two_trains()
+  railway.obey(1, [:go(3)])
+  expect railway.carry_out(1, :siding(none)) == :no_siding_ahead
+  expect railway.carry_out(1, :siding(2)) == :ran(2, none)
+  expect railway.trains[1].columns() == Span { first: 4, last: 5 }
 }
 
 // The train from west to east: E is the engine, and a letter is a wagon's destination.

@@ -32,3 +32,33 @@ test "a round is told order by order, and then the board shows where it left thi
   expect lines.has("ann has 20 soles, and [1> on the Chicla slope, with no wagons")
   expect lines.has("Dead end above Chicla, column 14: a wagon for Chicla (20)")
 }
+
+test "the board lists trains by engine, their wagons from west to east, and then loose wagons" {
+  var railway = Railway()
+  railway.add_train(1, :belen, :chicla, 20)
+  railway.add_train(2, :dorada, :chicla, 20)
+  railway.add_wagon(:belen, :espinar, 40)
+  railway.add_wagon(:chicla, :arani, 30)
+  railway.add_wagon(:arani, :espinar, 50)
+  for order in orders.parse("go 3, reverse, siding, collect front") {
+    _ = railway.carry_out(1, order)
+  }
+
+  _ = railway.carry_out(2, :drop(:rear))
+
+  expect describe_line(railway, [(2, "bob"), (1, "cat")]).lines()[12..] == [
+    "cat has 0 soles, and [1]=[c]=[e> on the Belen slope, with wagons for Chicla (20), Espinar (40)",
+    "bob has 0 soles, and [2> on the Dorada slope, with no wagons",
+    "Dorada slope, column 8: a wagon for Chicla (20)",
+    "Chicla siding, column 9: a wagon for Arani (30)",
+    "Arani siding, column 9: a wagon for Espinar (50)",
+  ]
+}
+
+test describe_outcome {
+  :ran(2, :train(3))  => "ran 2, halted by train 3"
+  :no_siding_ahead    => "there's no siding ahead"
+  :collected(Wagon { id: 0, destination: :arani, fare: 30 }) => "coupled a wagon for Arani (30)"
+  :nothing_to_collect => "no loose wagon touches that end"
+  :nothing_to_drop    => "there's no wagon at that end"
+}
