@@ -39,7 +39,7 @@ test "of several who ask for a name at once, one gets it" with scenarios {
 }
 
 test "a first line that isn't a name closes the connection" with scenarios {
-  name = each("", "ann lee", "a\u{1b}[2J", "abcdefghijklmnopq")
+  name = each("", "ann lee", "a\u{1b}[2J", "abcdefghijklmnopq", "ann:", "a/", "a`", "a\{", "año")
   with_server(() => {
     reply = write_bytes("stranger", "{name}\n", 1s)
     expect reply.bytes().ends_with("A name is 1 to 16 letters or digits. Goodbye.\n")
@@ -52,6 +52,39 @@ test "a mistyped command doesn't close the connection, but a huge line does" wit
     sign_in("ann")
     expect send("ann", "dance").starts_with("That isn't a command.")
     expect send("ann", "x".repeat(300)) == "That line is too long. Goodbye.\n"
+  })
+}
+
+test "a name can have 16 characters, and a line 256 bytes" with scenarios {
+  with_server(() => {
+    name = "abcxyz0123456789"
+    sign_in(name)
+    expect send(name, "join {name}0").starts_with("A game's name is")
+    expect send(name, "join {name}".pad_end(256)).starts_with("{name} joined {name},")
+    expect send(name, "games".pad_end(257)) == "That line is too long. Goodbye.\n"
+  })
+}
+
+test "a minute's silence ends a connection, but only before it has a name" with scenarios {
+  typed = each("", "bo")
+  with_server(() => {
+    sign_in("ann")
+    _ = write_bytes("stranger", typed, 1s)
+    wait(58s)
+    expect receive("stranger") == ""
+    wait(1s)
+    expect receive("stranger") == "You took too long. Goodbye.\n"
+
+    _ = write_bytes("ann", typed, 1s)
+    wait(24h, jumps: 10)
+    expect send("ann", "x").starts_with("That isn't a command.")
+  })
+}
+
+test "it won't start with a round time under a second, or on a port that's taken" with scenarios {
+  with_server(() => {
+    expect scenarios.run_command("--listen 127.0.0.1:8091 --round-time 999ms").exit_code == 2
+    expect scenarios.run_command("--listen 127.0.0.1:8090 --round-time 1s").exit_code == 1
   })
 }
 
@@ -271,6 +304,16 @@ test "a round runs after two minutes, and a player who sent nothing waits" with 
   })
 }
 
+test "a player can stop to think in the middle of typing their orders" with scenarios {
+  with_server(() => {
+    start_game("andes", ["ann", "bob"])
+    _ = write_bytes("ann", "go 2, wa", 1s)
+    _ = send("bob", "wait, wait, wait")
+    wait(100s)
+    expect send("ann", "it, wait").contains("ann: go 2 - ran 2")
+  })
+}
+
 test "a round that runs early gives the next one its full time" with scenarios {
   with_server(() => {
     start_game("andes", ["ann", "bob"])
@@ -356,6 +399,28 @@ test "trying orders shows what they'd do, and changes nothing" with scenarios {
     expect without_clock(send("ann", "map")) == before
     expect receive("bob") == ""
     expect not send("bob", "wait, wait, wait").contains("Round 1 ran")
+  })
+}
+
+test "a try moves my own train, for as many orders as I like" with scenarios {
+  with_server(() => {
+    start_game("andes", ["cat", "ann"])
+    reply = send("ann", "try wait, wait, wait, wait, wait, drop rear, go 1")
+    expect reply.contains("+(c) --- [2>+") and reply.contains("+--- <1]=[c]+")
+  })
+}
+
+test "games don't all start with the same wagons" with scenarios {
+  with_server(() => {
+    var maps = Set<Text>()
+    for _ in 0..4 {
+      start_game("andes", ["ann", "bob"])
+      maps.add(without_clock(send("ann", "map")))
+      for player in ["ann", "bob"] { close(player) }
+      wait(1s)
+    }
+
+    expect maps.size > 1
   })
 }
 

@@ -11,7 +11,7 @@ const max_line_size = 256
 
 pub const options: listener.Options = listener.Options {
   shutdown_timeout: 4s,
-  read_timeout: 60s,
+  idle_timeout: 60s,  // With no `read_timeout`, this also applies in the middle of a line.
   files_per_connection: 0,
   memory_per_connection: 3 * lobby.max_outbox_size,
   limits: tasks.Limits { cpu: :per_slice(10s), memory: 4 << 20 },
