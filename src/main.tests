@@ -458,6 +458,28 @@ test "a long list of games is cut short" with scenarios {
 type Visitor = ann | bob | cat | dan | eve
 type Action = join_andes | join_alps | start | send_orders | map | leave | hang_up | sit_out_round
 
+fn act(visitor: Visitor, action: Action) -> scenarios.Reply {
+  line = match action {
+    :join_andes => "join andes"
+    :join_alps => "join alps"
+    :start => "start"
+    :send_orders => "go, switch, drop front"
+    :map => "map"
+    :leave => "leave"
+    :hang_up => {
+      close(visitor.name)
+      wait(1s)
+      visitor.name
+    }
+    :sit_out_round => {
+      wait(121s)
+      "games"
+    }
+  }
+
+  write_bytes(visitor.name, "{line}\n", 1s)
+}
+
 test "whatever players do, each is answered, and every name is free afterward" (
   steps: List<(Visitor, Action)>,
 ) with scenarios {
@@ -465,25 +487,7 @@ test "whatever players do, each is answered, and every name is free afterward" (
     start_game("andes", ["ann", "bob", "cat"])
     for player in ["dan", "eve"] { sign_in(player) }
     for (visitor, action) in steps {
-      line = match action {
-        :join_andes => "join andes"
-        :join_alps => "join alps"
-        :start => "start"
-        :send_orders => "go, switch, drop front"
-        :map => "map"
-        :leave => "leave"
-        :hang_up => {
-          close(visitor.name)
-          wait(1s)
-          visitor.name
-        }
-        :sit_out_round => {
-          wait(121s)
-          "games"
-        }
-      }
-
-      reply = write_bytes(visitor.name, "{line}\n", 1s)
+      reply = act(visitor, action)
       expect not reply.is_closed() and not reply.bytes().is_empty()
     }
 
@@ -492,6 +496,87 @@ test "whatever players do, each is answered, and every name is free afterward" (
     for visitor in Visitor.all { sign_in(visitor.name) }
     for name in ["andes", "alps"] {
       expect send("ann", "join {name}\nleave").starts_with("ann joined {name}, which now has ann.")
+    }
+  })
+}
+
+// A plain model of who is in which game, and of whose turn it is, written from NOTES.md.
+data ModelSeat { player: Text, is_ready: Bool = false, misses: Int = 0 }
+data ModelGame { name: Text, seats: List<ModelSeat> = [], round: Int? = none }
+
+fn ModelGame.has(self, player: Str) -> Bool { @seats.any(seat => seat.player == player) }
+
+fn ModelGame.players(self) -> List<Text> { @seats.map(seat => seat.player) }
+
+fn ModelGame.end_round(edit self) {
+  round = @round else return
+  @round = round + 1
+  @seats = (@seats[1..] + @seats[..1])
+    .map(seat => ModelSeat {
+      player: seat.player,
+      misses: if seat.is_ready { 0 } else { seat.misses + 1 },
+    })
+    .filter(seat => seat.misses < 3)
+}
+
+fn ModelGame.follow(edit self, player: Str, action: Action, is_free: Bool) {
+  match action {
+    :join_andes | :join_alps => if action.name == "join_{@name}"
+        and is_free
+        and @round is none
+        and @seats.size < 4 {
+      @seats.push(ModelSeat { player })
+    }
+    :start => if @has(player) and @round is none and @seats.size >= 2 { @round = 1 }
+    :send_orders => for edit seat in @seats {
+      if seat.player == player and @round is not none { seat.is_ready = true }
+    }
+    :leave | :hang_up => @seats.retain(seat => seat.player != player)
+    :sit_out_round => @end_round()
+    :map => {}
+  }
+
+  if @round is not none and @seats.size < 2 { self = ModelGame { name: @name } }
+  if @seats.all(seat => seat.is_ready) { @end_round() }
+}
+
+fn expect_agreement(model: [ModelGame]) {
+  open = model.filter(game => game.round is none and 1 <= game.seats.size < 4)
+  listing = open.map(game => "{game.name}: {game.players().join(", ")}\n").join("")
+  expect send("eve", "games")
+      .trim_prefix("No game is waiting for players. Type join NAME to open one.\n")
+    == listing
+
+  for visitor in Visitor.all {
+    expected: Text = match model.first_where(game => game.has(visitor.name)) {
+      some(game) if game.round is some(round) =>
+        "Round {round} of 24: {game.players().join(", then ")}."
+      some(_) => "The game hasn't started."
+      none => "You aren't in a game."
+    }
+
+    expect send(visitor.name, "map").lines().last() is some(line) and line.starts_with(expected)
+  }
+}
+
+// In so few steps, no game reaches its last round, and only `sit_out_round` uses up a round's time.
+type Steps = List<(Visitor, Action)> where it.size <= 20
+
+test "the lobby agrees with a plain model" (steps: Steps) with scenarios {
+  set_time_limit(120s)
+  with_server(() => {
+    start_game("andes", ["cat", "ann", "bob"])
+    for player in ["dan", "eve"] { sign_in(player) }
+    seats = ["cat", "ann", "bob"].map(player => ModelSeat { player })
+    var model = [ModelGame { name: "alps" }, ModelGame { name: "andes", seats, round: 1 }]
+
+    // At the end, everyone tries to get into one game.
+    for (visitor, action) in steps + Visitor.all.map(each => (each, Action.join_alps)) {
+      _ = act(visitor, action)
+      _ = receive("eve")
+      is_free = not model.any(game => game.has(visitor.name))
+      for edit game in model { game.follow(visitor.name, action, is_free) }
+      expect_agreement(model)
     }
   })
 }
