@@ -286,7 +286,11 @@ test "a whole game ends with a winner, and doesn't disturb another" with scenari
       expect reply.contains("Game over. bob wins.") == (round == 24)
     }
 
-    expect send("bob", "map").starts_with("You aren't in a game.")
+    expect receive("ann").contains("Game over. bob wins.")
+    for player in ["ann", "bob"] {
+      expect send(player, "map").starts_with("You aren't in a game.")
+    }
+
     expect receive("cat") == ""
   })
 }
