@@ -143,9 +143,10 @@ pub fn Game.play_round(edit self) -> List<Move> {
 
   // Each train is given just its own player's orders, and each of those runs in its turn.
   claim before Railway.carry_out(_, engine, order) {
-    any seat in old @seats { seat.engine == engine and orders_of(seat).has(order) }
+    is_next(old @seats, Railway.carry_out.calls.size, engine, order)
   }
 
+  claim Railway.carry_out.calls.size == 3 * (old @seats).size
   claim result.map(move => (move.player, move.order)) == turns(old @seats, 3)
 
   // The first move passes to the next player.
@@ -160,9 +161,11 @@ pub fn Game.play_round(edit self) -> List<Move> {
 
   var moves = List<Move>()
   for step in 0..orders_per_round {
+    invariant Railway.carry_out.calls.size == step * @seats.size
     invariant moves.map(move => (move.player, move.order)) == turns(@seats, step)
 
     for i, seat in @seats {
+      invariant Railway.carry_out.calls.size == step * @seats.size + i
       invariant moves.map(move => (move.player, move.order))
         == turns(@seats, step) + turn(@seats[..i], step)
 
@@ -188,6 +191,15 @@ pub fn Game.play_round(edit self) -> List<Move> {
 }
 
 spec fn orders_of(seat: Seat) -> [Order] { seat.plan else [:wait, :wait, :wait] }
+
+// Whether this is the order to run once `done` others have.
+spec fn is_next(seats: [Seat], done: Int, engine: Engine, order: Order) -> Bool {
+  any step in 0..3 {
+    seats.get(done - step * seats.size) is some(seat)
+      and seat.engine == engine
+      and orders_of(seat).get(step) == order
+  }
+}
 
 // One order from each player.
 spec fn turn(seats: [Seat], step: Int) -> [(Text, Order)] {
