@@ -18,10 +18,10 @@ SPEC.md is a short brief, so these were decided here. The owner may want them ot
 
 ## Other rules
 - A name, for a player or a game, is 1 to 16 letters or digits, and case is ignored. A player's name is theirs until they disconnect.
-- A bad name, a minute's silence before giving one, or a line over 256 bytes ends the connection. Other mistakes only get a message.
+- A bad name, a minute's silence before giving one, or a line over 256 bytes ends the connection. Other mistakes only get a message. A player who has a name may pause for any time, even in the middle of a line.
 - Any player who has joined can start the game. Nobody can join or watch after that.
 - Engines are numbered in the order that players joined, and start in Belen, Dorada, Arani and Espinar. Each has a wagon for the next village toward Chicla.
-- Before each round, new wagons appear in random empty sidings until four are loose, or no siding is empty.
+- Before each round, new wagons appear in random empty sidings until four are loose, or no siding is empty. That's done before absent players are put out.
 - A fare is 10 soles, plus 10 for each slope between where the wagon appeared and its village. It goes to whoever drops it there.
 - A train may be any length, and can't push a wagon that it hasn't coupled.
 - At a village's points, if a wagon touches the train on each track, `collect` takes the siding's.

@@ -45,18 +45,44 @@ Everyone's first order runs, then everyone's second, and then everyone's third. 
 
 ## What's proved, and what's tested
 
-Proved, for every sequence of orders:
-- No two vehicles share a length of track, and no train runs past the buffers.
-- A running train covers only clear track, and stops short only if the next length isn't clear.
-- A train changes slopes exactly when it's told to while all of it is in a dead end.
+**On the line,** it's proved for every sequence of orders that:
+- No two vehicles share a length of track, and no train runs past the buffers. A slope's two lanes part only in its village, and two slopes meet only in their dead end.
+- Only `go` and `siding` move a train. It covers only clear track, never hops between lanes, and stops short only if the next length isn't clear.
+- A train changes slopes exactly when it's told to while all of it is in a dead end, and then it's on that dead end's other slope.
 - A train's vehicles keep their order. A wagon comes or goes only at the end that the order named, and no order changes anyone else's train.
+- `collect` takes the loose wagon that touches that end, and the siding's if there are two. `drop` uncouples the wagon at that end, which stays where it stood unless it's delivered. When an engine is taken off, its wagons stay where they stood.
 - Each train has one engine. Each wagon is in just one train, or is loose, or was delivered once.
 - Dropping a wagon in its own village earns its fare for that train, and no other order earns anything.
 
-Those proofs rest on the track's layout and on which lengths a train covers, which are only tested. So are which wagon `collect` finds, reading orders, interleaving them, fares, the winner, the map and messages, the lobby and the time limits.
+The lengths of the slopes and dead ends are only tested. So are the lane and the distance that an order asks for, which way a train faces after `reverse` or `switch`, and which obstacle is named.
 
-That orders stay secret is tested. They're also private to src/game.stet, so the code that draws and describes a game can't read them. That an order is for a train that's on the line is checked on every call.
+**In a game,** it's proved that:
+- Each player has a train of their own. A round runs everyone's latest orders on their own trains, once each and interleaved, with three waits for a player who sent none. Then the first move passes on.
+- A round that a player sent orders for sets their count of missed rounds back to 0, and any other adds one.
+- At the start, and as each round but the last ends, at least four wagons are loose or no siding is empty.
+- The winners are those remaining players who have earned the most.
+- No orders can make a round run for ever.
+
+Where trains start, where new wagons are bound, and their fares are only tested.
+
+**Of time and commands,** it's proved that:
+- Each round has a deadline, and nothing that a player does moves it. When the timer finds that it has passed, the round runs.
+- A round never waits once it has every remaining player's orders, and no command or disconnection runs it sooner.
+- A well-formed command is refused exactly when it doesn't apply, as when a game is full or hasn't started.
+
+The round's length, and that the timer looks each second, are only tested. So is who is in which game, including that a player is put out after three missed rounds or on disconnecting. A plain model checks that on random visits.
+
+**Of secrecy,** it's proved that:
+- Until the round runs, sending orders tells the others only that you're ready, and replacing them tells them nothing.
+- The board, the running order and what a rival's `try` shows are the same whichever orders you sent. No refusal depends on them.
+- `try`, `map`, `games` and `help` change no game, and tell nobody else anything.
+
+That the lobby and the connection add nothing about your orders to those reports, or to any other message, is only tested, by playing a scene twice with different orders and comparing what the others are sent. Nothing checks how long a reply takes.
+
+**Everything else** is only tested: reading what's typed, drawing the map, wording messages, and the limits on names, lines and connections.
+
+The proofs are about calls that don't panic. That a player is in the game that they act on, and that their train is on the line, is checked on every call. If such a check failed, that change would be dropped, and other games would go on.
 
 ## The code
 
-From the bottom up, in src/: `track` is the layout, `train` and `railway` are the rules, `orders` and `commands` read what's typed, and `game` plays rounds. `chart` and `report` describe a game, `lobby` is the shared state, and `talk` handles a connection. test/run.stet plays a hundred games at once on the built server.
+From the bottom up, in src/: `track` is the layout, `train` and `railway` are the rules, `orders` and `commands` read what's typed, and `game` plays rounds. `chart` and `report` describe a game, `lobby` is the shared state, `secrecy` states what it may reveal, and `talk` handles a connection. test/run.stet plays a hundred games at once on the built server.
