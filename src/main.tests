@@ -169,6 +169,40 @@ test "the last player left wins, and can play again under the same name" with sc
   })
 }
 
+// Stops the server. A stranger who is halfway through a line keeps it going while `meanwhile` runs.
+fn shut_down_during(meanwhile: fn() -> List<Text>) -> List<Text> {
+  _ = write_bytes("typist", "typist\nhel", 1s)
+  (heard, _) = tasks.all(
+    () => {
+      wait(100ms)
+      meanwhile()
+    },
+    () => send_sigterm(),
+  )
+
+  heard
+}
+
+test "a shutdown doesn't hand the game to whoever is cut off last" with scenarios {
+  with_server(() => {
+    start_game("andes", ["ann", "bob"])
+    for line in ["go, switch, go 6", "drop front, wait, wait"] {
+      _ = send("ann", line)
+      _ = send("bob", "wait, wait, wait")
+    }
+
+    heard = shut_down_during(() => {
+      tasks.map(
+        [("ann", 1), ("bob", 500)],
+        ((player, count)) => send(player, "map\n".repeat(count)),
+      )
+    })
+
+    expect heard[1].ends_with("The server is shutting down. Goodbye.\n")
+    expect heard[1].contains("ann has 20 soles") and not heard[1].contains("bob wins")
+  })
+}
+
 test "a round runs once everyone has sent orders, and the latest ones count" with scenarios {
   with_server(() => {
     start_game("andes", ["ann", "bob"])
