@@ -2,7 +2,7 @@
 // race can be repeated.
 import clock { FakeRandom }
 import tasks
-import server/scenarios { checkpoint, close, send_sigterm, wait, write_bytes }
+import server/scenarios { checkpoint, close, send_sigterm, wait, write_bytes, write_bytes_until }
 import ./orders { Plan }
 
 fn with_server(scenario: fn()) {
@@ -200,6 +200,46 @@ test "a shutdown doesn't hand the game to whoever is cut off last" with scenario
 
     expect heard[1].ends_with("The server is shutting down. Goodbye.\n")
     expect heard[1].contains("ann has 20 soles") and not heard[1].contains("bob wins")
+  })
+}
+
+// What a player is doing as the server is stopped: how many maps they ask for, whether they've
+// sent their orders, and whether they then stop partway through a line.
+type MapCount = Int where 0 <= it <= 300
+data Activity { map_count: MapCount, is_ready: Bool, is_mid_line: Bool }
+type Activities = List<Activity> where 2 <= it.size <= 4
+
+test "whatever players are doing, a shutdown leaves their game as it stood" (
+  activities: Activities,
+  is_round_due: Bool,
+) with scenarios {
+  set_time_limit(120s)
+  with_server(() => {
+    players = ["ann", "bob", "cat", "dan"][..activities.size]
+    start_game("andes", players)
+    for player in players { _ = send(player, "go, switch, go 5") }
+    opened = checkpoint()
+
+    // Ann never sends orders for round 2, so only a departure or the timer could run it.
+    for i in 1..players.size {
+      if activities[i].is_ready { _ = send(players[i], "drop front, wait, wait") }
+    }
+
+    for player in players { _ = receive(player) }
+    board = without_clock(send("ann", "map"))
+    if is_round_due { wait(118s - Duration.from_ms(checkpoint().at - opened.at)) }
+    heard = shut_down_during(() => {
+      tasks.map_index(players.size, i => {
+        Activity { map_count, is_mid_line, .. } = activities[i]
+        lines = "map\n".repeat(map_count) + if is_mid_line { "go" } else { "" }
+        write_bytes_until(players[i], lines, 5s, reply => reply.is_closed()).bytes().utf8_lossy()
+      })
+    })
+
+    for i, text in heard {
+      expect without_clock(text)
+        == "{board}\n".repeat(activities[i].map_count) + "The server is shutting down. Goodbye."
+    }
   })
 }
 
