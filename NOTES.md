@@ -31,5 +31,6 @@ SPEC.md is a short brief, so these were decided here. The owner may want them ot
 - A player who has sent nothing when time is up waits three times. After three such rounds in a row, they're out.
 - A player who leaves or is put out can't win. Their engine is taken off, and their wagons are left loose where they stood.
 - The game ends early when fewer than two players remain, and the one who's left wins. Equal earnings are a tie.
+- Stopping the server decides no game. From then on, a lost connection doesn't count as leaving, and no round runs out of time.
 - `games` lists the first 20 games that have room, by name.
 - A player who leaves over 64 KB of messages waiting is disconnected.

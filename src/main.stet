@@ -32,8 +32,9 @@ fn main() {
   }
 }
 
+// This stops as a shutdown begins, since players who have been cut off can't send their orders.
 fn play_overdue_rounds() {
-  while tasks.sleep(1s) is :woke {
+  while tasks.sleep(1s) is :woke and not listener.is_draining() {
     now = Clock.monotonic()
     for name in shared_state.read(Shared, state => state.overdue_games(now)) {
       // A panic in one game mustn't end the others.

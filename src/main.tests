@@ -203,6 +203,15 @@ test "a shutdown doesn't hand the game to whoever is cut off last" with scenario
   })
 }
 
+test "a round that falls due during a shutdown doesn't run" with scenarios {
+  scenarios.run(main, settings: ["--listen", "127.0.0.1:8090", "--round-time", "2s"], () => {
+    for player in ["ann", "bob"] { _ = send(player, "{player}\njoin andes") }
+    _ = send("bob", "start")
+    heard = shut_down_during(() => [write_bytes("bob", "go", 5s).bytes().utf8_lossy()])
+    expect heard == ["The server is shutting down. Goodbye.\n"]
+  })
+}
+
 // What a player is doing as the server is stopped: how many maps they ask for, whether they've
 // sent their orders, and whether they then stop partway through a line.
 type MapCount = Int where 0 <= it <= 300

@@ -21,6 +21,8 @@ pub const options: listener.Options = listener.Options {
 unique type Presence { player: Text } cleanup depart(player)
 
 fn depart(player: Str) {
+  // A player who's cut off by a shutdown hasn't given up, so their rivals mustn't win by it.
+  if listener.is_draining() { return }
   shared_state.change(Shared, (state, tx) => state.depart(edit tx, player))
 }
 
