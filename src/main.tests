@@ -535,6 +535,23 @@ test "a player who stops reading is cut off, and doesn't hold up the others" wit
   })
 }
 
+test "a stranger who keeps coming and going can't get a waiting player cut off" with scenarios {
+  with_server(() => {
+    for player in ["ann", "bob", "eve"] { sign_in(player) }
+    _ = send("ann", "join andes")
+
+    // Ann reads, but not as fast as Eve writes.
+    for _ in 0..2 {
+      for _ in 0..20 { _ = send("eve", "join andes\nleave\n".repeat(100)) }
+      expect not write_bytes("ann", "", 1s).is_closed()
+    }
+
+    _ = send("bob", "join andes\nstart")
+    expect receive("ann").starts_with("bob joined andes, which now has ann, bob.")
+    expect send("ann", "map").contains("Round 1 of 24: ann, then bob.")
+  })
+}
+
 test "a long list of games is cut short" with scenarios {
   with_server(() => {
     for i in 0..22 { _ = send("p{i}", "p{i}\njoin g{i}") }
