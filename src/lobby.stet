@@ -59,6 +59,17 @@ pub spec fn is_stalled(lobby: Lobby, name: Str) -> Bool {
   game.round > 24 or game.seats.size < 2 or game.seats.all(seat => seat.has_plan())
 }
 
+// Whether a player has cut nobody else off, and has left them half an outbox for a game's reports.
+pub spec fn crowds_out_nobody(before: Lobby, player: Str, after: Lobby) -> Bool {
+  every other: Text {
+    if other != player and view_of(before, other) is some(earlier) {
+      view_of(after, other) is some(later)
+        and later.has_overflowed == earlier.has_overflowed
+        and later.text.size <= max(earlier.text.size, 32_768)
+    }
+  }
+}
+
 pub shared port Shared = SharedState<Lobby>
 
 fn Lobby.visit_tables(edit self, edit visitor: Visitor) {
@@ -80,6 +91,7 @@ pub fn Lobby.arrive(edit self, player: Name) -> Bool {
 }
 
 pub fn Lobby.depart(edit self, edit tx: Tx, player: Str) {
+  claim if game_of(old self, player) is none { crowds_out_nobody(old self, player, self) }
   claim before Game.play_round(game) {
     every seat in game.seats { seat.has_plan() }
   }
@@ -135,6 +147,11 @@ pub fn Lobby.obey(edit self, edit tx: Tx, player: Str, command: Command) {
 
   claim if command is :submit(_) { reveals_only_readiness(old self, player, self) }
   claim if succeeds and command is :submit(plan) { only_stores(old self, player, plan, self) }
+
+  // Short of starting a game with me, nothing that a stranger types can get me cut off.
+  claim if game_of(old self, player) is none and command is not :start {
+    crowds_out_nobody(old self, player, self)
+  }
 
   // No command runs a round, even on a copy, while someone may still send orders for it.
   claim before Game.play_round(game) {
