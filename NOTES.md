@@ -15,6 +15,7 @@ SPEC.md is a short brief, so these were decided here. The owner may want them ot
 5. I'm paid for each wagon that I drop at its own village, and no wagon is paid for twice.
 6. Nobody learns my orders before they run.
 7. A player who goes quiet or disconnects can't hold up the game.
+8. Nothing that another player does can get me disconnected, so long as I read what I'm sent.
 
 ## Other rules
 - A name, for a player or a game, is 1 to 16 letters or digits, and case is ignored. A player's name is theirs until they disconnect.
@@ -33,4 +34,5 @@ SPEC.md is a short brief, so these were decided here. The owner may want them ot
 - The game ends early when fewer than two players remain, and the one who's left wins. Equal earnings are a tie.
 - Stopping the server decides no game. From then on, a lost connection doesn't count as leaving, and no round runs out of time.
 - `games` lists the first 20 games that have room, by name.
-- A player who leaves over 64 KB of messages waiting is disconnected.
+- A player who has 32 KB of messages waiting isn't told who joins or leaves their game before it starts.
+- A player is disconnected if over 64 KB of messages are waiting, or if their client stops accepting them for a minute.

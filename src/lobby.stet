@@ -128,6 +128,19 @@ fn Lobby.tell_all(edit self, edit tx: Tx, name: Str, message: Str) {
   }
 }
 
+// Tells a gathering that `mover` has come or gone. A stranger can do that faster than others read,
+// so this skips those who are far behind, who would otherwise be cut off.
+fn Lobby.tell_gathering(edit self, edit tx: Tx, name: Str, mover: Str, news: Str) {
+  claim crowds_out_nobody(old self, mover, self)
+
+  for player in @players_in(name) {
+    invariant crowds_out_nobody(old self, mover, self)
+
+    has_room = @visits.at(player).outbox.text.size + news.size < max_outbox_size / 2
+    if has_room or player == mover { @tell(edit tx, player, news) }
+  }
+}
+
 pub fn Lobby.has_output(self, player: Str) -> Bool { @visits.at(player).outbox != Outbox {} }
 
 pub fn Lobby.take_outbox(edit self, player: Str) -> Outbox {
@@ -241,7 +254,7 @@ fn Lobby.join(edit self, edit tx: Tx, player: Str, name: Str) {
 
   news = "{player} joined {name}, which now has {players.join(", ")}. {hint}"
   @visits.at_to_edit(player).game_name = name
-  @tell_all(edit tx, name, news)
+  @tell_gathering(edit tx, name, player, news)
 }
 
 fn Lobby.start(edit self, edit tx: Tx, name: Str) {
@@ -351,7 +364,7 @@ fn Lobby.withdraw(edit self, edit tx: Tx, player: Str, name: Str) {
     @visits.at_to_edit(player).game_name = none
     players.retain(other => other != player)
     if players.is_empty() { return @gatherings.remove(name) }
-    return @tell_all(edit tx, name, "{player} left.")
+    return @tell_gathering(edit tx, name, player, "{player} left.")
   }
 
   @unseat(edit tx, player, name)

@@ -528,8 +528,43 @@ test "a player who stops reading is cut off, and doesn't hold up the others" wit
     for _ in 0..20 { _ = send("bob", "join andes\nleave\n".repeat(100)) }
     expect send("bob", "games") == "andes: ann\n"
 
+    wait(50s)
+    expect send("bob", "games") == "andes: ann\n"
+    wait(10s)
+    expect send("bob", "games").starts_with("No game is waiting")
+    expect write_bytes("ann", "", 1s).is_closed()
+  })
+}
+
+// No player can fill another's outbox, so this server does it to Ann itself.
+fn overflowing_main() -> u8 {
+  with Shared = lobby.new(2m) {
+    _ = listener.serve(
+      "127.0.0.1",
+      8090,
+      talk.options,
+      _ => {},
+      connection => talk.handle_connection(edit connection),
+      talk.send_goodbye,
+      background: () => {
+        _ = tasks.sleep(10s)
+        shared_state.change(Shared, (state, tx) => {
+          for size in [1, 65_536] { state.tell(edit tx, "ann", "x".repeat(size)) }
+        })
+      },
+    )
+  }
+
+  0
+}
+
+test "a player whose outbox overflows is sent what fitted, and cut off" with scenarios {
+  scenarios.run(overflowing_main, () => {
+    for player in ["ann", "bob"] { sign_in(player) }
+    _ = send("ann", "join andes")
+    wait(10s)
     reply = write_bytes("ann", "", 1s)
-    expect reply.bytes().ends_with("You fell too far behind. Goodbye.\n")
+    expect reply.bytes().utf8_lossy() == "x\nYou fell too far behind. Goodbye.\n"
     expect reply.is_closed()
     expect send("bob", "games").starts_with("No game is waiting")
   })
