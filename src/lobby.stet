@@ -171,6 +171,14 @@ pub fn Lobby.obey(edit self, edit tx: Tx, player: Str, command: Command) {
     every seat in game.seats { seat.has_plan() }
   }
 
+  // `only_stores` leaves out the orders that complete a round. Those run as they were sent too.
+  claim before Game.play_round(game) {
+    if command is :submit(plan) {
+      game_of(old self, player) is some(earlier)
+        and identical(game, with_plan(earlier, player, plan))
+    }
+  }
+
   match command {
     :help => @tell(edit tx, player, commands.help.trim_end())
     :games => @tell(edit tx, player, @list_gatherings())
@@ -383,6 +391,9 @@ fn Lobby.unseat(edit self, edit tx: Tx, player: Str, name: Str) {
 }
 
 fn Lobby.finish(edit self, edit tx: Tx, name: Str) {
+  // Nobody is declared the winner of a game that still has rounds to play, and players for them.
+  proved require @games.get(name) is some(ended) and (ended.round > 24 or ended.seats.size < 2)
+
   claim not @games.has(name) and not @deadlines.has(name)
   claim spares_other_games(old self, name, self)
 
