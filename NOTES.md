@@ -6,6 +6,10 @@ SPEC.md is a short brief, so these were decided here. The owner may want them ot
 - **What does a halt cost?** Only the rest of that run. The train still carries out its later orders, from wherever it stopped.
 - **How finely are orders interleaved?** A whole order at a time, and not a length at a time.
 - **What if a connection drops?** That player has left the game, and can't come back to it. There are no accounts, and nothing is saved.
+- **Should missing rounds 22 to 24 lose the game?** It does, even for the leader: they're put out after the last round, and a rival with 0 soles can win. Instead, nobody could be put out once round 24 has run.
+- **Should a line that's too long lose the game?** It does, since it ends the connection, and a `try` of about 30 orders is enough. Instead, it could just be refused.
+- **Should late orders run in the next round?** They do, so a correction that just misses its round runs from the wrong place, unless the player replaces it in time. Instead, orders could name their round.
+- **Should a game be open to strangers?** It is. Anyone can join one, start it before the friends arrive, or fill the players' screens by joining and leaving. Instead, only the player who opened it could start it, or admit others.
 
 ## Rules that must always hold
 1. No two vehicles ever share a length of track, and no train passes through anything.
@@ -25,7 +29,7 @@ SPEC.md is a short brief, so these were decided here. The owner may want them ot
 - Before each round, new wagons appear in random empty sidings until four are loose, or no siding is empty. That's done before absent players are put out.
 - A fare is 10 soles, plus 10 for each slope between where the wagon appeared and its village. It goes to whoever drops it there.
 - A train may be any length, and can't push a wagon that it hasn't coupled.
-- At a village's points, if a wagon touches the train on each track, `collect` takes the siding's.
+- At a village's points, if a wagon touches the train on each track, `collect` takes the siding's. From a dead end, it reaches only the slope that the train is set for.
 - `siding` with no number does nothing if no siding lies ahead. With a number, it then acts as `go`.
 - A round runs as soon as everyone has sent orders. Until then, new orders replace the earlier ones, and rivals aren't told of that.
 - Orders that arrive just after a round has run count for the next one. The reply names the round.

@@ -41,7 +41,7 @@ Train 1 can send `go, switch, go 6`. It runs into the dead end, sets the points 
 | `drop front`, `drop rear` | Uncouples the wagon at that end. In its own village it's paid for, and anywhere else it blocks the track until someone collects it |
 | `wait` | Does nothing |
 
-Everyone's first order runs, then everyone's second, and then everyone's third. The first move passes to the next player each round. A train halts just short of whatever is in its way, and then goes on to its next order.
+Everyone's first order runs, then everyone's second, and then everyone's third. The first move passes to the next player each round. A train halts just short of whatever is in its way, and then goes on to its next order. If you send no orders for three rounds in a row, you're out and can't win.
 
 ## What's proved, and what's tested
 
@@ -59,8 +59,8 @@ The lengths of the slopes and dead ends are only tested. So are the lane and the
 **In a game,** it's proved that:
 - Each player has a train of their own. A round runs everyone's latest orders on their own trains, once each and interleaved, with three waits for a player who sent none. Then the first move passes on.
 - A round that a player sent orders for sets their count of missed rounds back to 0, and any other adds one.
-- At the start, and as each round but the last ends, at least four wagons are loose or no siding is empty.
-- The winners are those remaining players who have earned the most.
+- At the start, and as each round but the last ends, at least four wagons are loose or no siding is empty. That's before absent players are put out, which can empty a siding.
+- The result comes only after 24 rounds, or once fewer than two players remain. The winners are those remaining players who have earned the most.
 - No orders can make a round run for ever.
 
 Where trains start, where new wagons are bound, and their fares are only tested.
@@ -69,8 +69,9 @@ Where trains start, where new wagons are bound, and their fares are only tested.
 - Each round has a deadline, and nothing that a player does moves it. When the timer finds that it has passed, the round runs.
 - A round never waits once it has every remaining player's orders, and no command or disconnection runs it sooner.
 - A well-formed command is refused exactly when it doesn't apply, as when a game is full or hasn't started.
+- Someone who isn't in a running game can't get you cut off by filling your 64 KB of waiting messages, whatever they type short of `start`, or by disconnecting.
 
-The round's length, and that the timer looks each second, are only tested. So is who is in which game, including that a player is put out after three missed rounds or on disconnecting. A plain model checks that on random visits.
+The round's length, and that the timer looks each second, are only tested. So is who is in which game, including that a player is put out after three missed rounds or on disconnecting. A plain model checks that on random visits. That stopping the server decides no game is only tested too. That a running game's reports fit in those 64 KB isn't proved.
 
 **Of secrecy,** it's proved that:
 - Until the round runs, sending orders tells the others only that you're ready, and replacing them tells them nothing.
