@@ -134,8 +134,6 @@ fn Lobby.tell_gathering(edit self, edit tx: Tx, name: Str, mover: Str, news: Str
   claim crowds_out_nobody(old self, mover, self)
 
   for player in @players_in(name) {
-    invariant crowds_out_nobody(old self, mover, self)
-
     has_room = @visits.at(player).outbox.text.size + news.size < max_outbox_size / 2
     if has_room or player == mover { @tell(edit tx, player, news) }
   }
@@ -368,6 +366,8 @@ fn Lobby.situation(self, name: Str) -> Text {
 
 // Takes a player out of a game, whether or not it has started.
 fn Lobby.withdraw(edit self, edit tx: Tx, player: Str, name: Str) {
+  claim if not (old @games).has(name) { crowds_out_nobody(old self, player, self) }
+
   if edit @gatherings.get_to_edit(name) is some(players) {
     @visits.at_to_edit(player).game_name = none
     players.retain(other => other != player)
