@@ -468,6 +468,43 @@ test "a player who misses three rounds in a row is put out" with scenarios {
   })
 }
 
+// Ann earns 20 soles, and sends nothing after `last_round`. Bob only waits. Returns what each of
+// them hears of the third round that she misses.
+fn fall_silent_after(last_round: Int) -> (Text, Text) {
+  start_game("andes", ["ann", "bob"])
+  for round in 1..=last_round + 3 {
+    for player in ["ann", "bob"] { _ = receive(player) }
+    _ = send("bob", "wait, wait, wait")
+    _ = receive("ann")
+    match round {
+      1 => _ = send("ann", "go, switch, go 6")
+      2 => _ = send("ann", "drop front, wait, wait")
+      else => if round <= last_round { _ = send("ann", "wait, wait, wait") } else { wait(121s) }
+    }
+  }
+
+  (receive("ann"), receive("bob"))
+}
+
+test "a leader who misses the last three rounds still wins" with scenarios {
+  with_server(() => {
+    (ann, bob) = fall_silent_after(21)
+    expect bob.ends_with("Game over. ann wins. Type join NAME to play again.\n")
+    expect bob.contains("Round 24 ran") and bob.contains("ann has 20 soles, and ")
+    expect not bob.contains("you're out") and not bob.contains("ann left")
+    expect ann == bob
+  })
+}
+
+test "a leader whose third miss is in round 23 is put out" with scenarios {
+  with_server(() => {
+    (ann, bob) = fall_silent_after(20)
+    expect ann.contains("Round 23 ran")
+    expect ann.ends_with("You've missed 3 rounds in a row, so you're out.\n")
+    expect bob.ends_with("Game over. bob wins. Type join NAME to play again.\n")
+  })
+}
+
 test "a game that everyone abandons ends by itself" with scenarios {
   with_server(() => {
     start_game("andes", ["ann", "bob"])
