@@ -156,6 +156,7 @@ pub fn Game.play_round(edit self) -> List<Move> {
     is_carried_over(seat, @seats[if i == 0 { @seats.size - 1 } else { i - 1 }])
   }
 
+  claim all_seated(old @seats, @seats) and all_seated(@seats, old @seats)
   claim every seat in @seats { not seat.has_plan() }
   claim @is_over() or is_stocked(@railway)
 
@@ -215,6 +216,13 @@ spec fn is_carried_over(before: Seat, after: Seat) -> Bool {
   (after.player, after.engine) == (before.player, before.engine)
     and after.plan is none
     and after.missed_rounds == if before.plan is none { before.missed_rounds + 1 } else { 0 }
+}
+
+// Whether each of these players has the same engine in `others`.
+spec fn all_seated(seats: [Seat], others: [Seat]) -> Bool {
+  every seat in seats {
+    any other in others { other.player == seat.player and other.engine == seat.engine }
+  }
 }
 
 // Runs one player's orders on a copy of the line. It isn't given the game, so it can't reveal

@@ -5,8 +5,9 @@ part secrecy
 import shared_state { SharedState, Table, Tx, Visitor }
 import tasks
 import ./commands { Command, Refusal }
-import ./game { Game, max_missed_rounds, max_players, min_players }
+import ./game { Game, Seat, max_missed_rounds, max_players, min_players }
 import ./orders { Plan }
+import ./railway { Railway }
 import ./report
 
 pub const max_outbox_size = 64 << 10
@@ -302,12 +303,20 @@ fn Lobby.play_round(edit self, edit tx: Tx, name: Str) {
   claim has_moved_on(old self, name, self) and not is_stalled(self, name)
   claim spares_other_games(old self, name, self)
 
+  // If I'm in the last round, and nobody in it has earned more, I win or tie.
+  spec played = (old @games).at(name)
+  claim if played.round == 24 {
+    any Game.leaders(ended) returned winners { names_best_of(played.seats, ended.railway, winners) }
+  }
+
   edit game = @games.at_to_edit(name)
   round = game.round
   moves = game.play_round()
+  spec ran = game
   @tell_all(edit tx, name, "\nRound {round} ran:\n{report.moves(moves)}")
   for player in @games.at(name).absent_players() {
     invariant @games.get(name)?.round == round + 1
+    invariant if round == 24 { identical(@games.at(name), ran) }
     invariant every seat in @games.at(name).seats { not seat.has_plan() }
     invariant spares_other_games(old self, name, self)
 
@@ -317,6 +326,14 @@ fn Lobby.play_round(edit self, edit tx: Tx, name: Str) {
 
   prove @games.at(name).is_over() or not @games.at(name).seats[0].has_plan()
   if @games.at(name).is_over() { @finish(edit tx, name) } else { @open_round(edit tx, name) }
+}
+
+spec fn names_best_of(seats: [Seat], railway: Railway, winners: [Text]) -> Bool {
+  every seat in seats {
+    winners.has(seat.player) or any rival in seats {
+      railway.earnings(rival.engine) > railway.earnings(seat.engine)
+    }
+  }
 }
 
 // Whether a game has gone on to its next round, or has ended.
@@ -393,6 +410,10 @@ fn Lobby.unseat(edit self, edit tx: Tx, player: Str, name: Str) {
 fn Lobby.finish(edit self, edit tx: Tx, name: Str) {
   // Nobody is declared the winner of a game that still has rounds to play, and players for them.
   proved require @games.get(name) is some(ended) and (ended.round > 24 or ended.seats.size < 2)
+
+  claim any Game.leaders(ended) returned winners {
+    identical(ended, (old @games).at(name)) and names_best_of(ended.seats, ended.railway, winners)
+  }
 
   claim not @games.has(name) and not @deadlines.has(name)
   claim spares_other_games(old self, name, self)
