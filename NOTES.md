@@ -6,7 +6,6 @@ SPEC.md is a short brief, so these were decided here. The owner may want them ot
 - **What does a halt cost?** Only the rest of that run. The train still carries out its later orders, from wherever it stopped.
 - **How finely are orders interleaved?** A whole order at a time, and not a length at a time.
 - **What if a connection drops?** That player has left the game, and can't come back to it. There are no accounts, and nothing is saved.
-- **Should missing rounds 22 to 24 lose the game?** It does, even for the leader: they're put out after the last round, and a rival with 0 soles can win. Instead, nobody could be put out once round 24 has run.
 - **Should a line that's too long lose the game?** It does, since it ends the connection, and a `try` of about 30 orders is enough. Instead, it could just be refused.
 - **Should late orders run in the next round?** They do, so a correction that just misses its round runs from the wrong place, unless the player replaces it in time. Instead, orders could name their round.
 - **Should a game be open to strangers?** It is. Anyone can join one, start it before the friends arrive, or fill the players' screens by joining and leaving. Instead, only the player who opened it could start it, or admit others.
@@ -20,6 +19,7 @@ SPEC.md is a short brief, so these were decided here. The owner may want them ot
 6. Nobody learns my orders before they run.
 7. A player who goes quiet or disconnects can't hold up the game.
 8. Nothing that another player does can get me disconnected, so long as I read what I'm sent.
+9. If I'm still in the game when round 24 runs, and nobody in it has earned more, I win or tie.
 
 ## Other rules
 - A name, for a player or a game, is 1 to 16 letters or digits, and case is ignored. A player's name is theirs until they disconnect.
@@ -33,7 +33,7 @@ SPEC.md is a short brief, so these were decided here. The owner may want them ot
 - `siding` with no number does nothing if no siding lies ahead. With a number, it then acts as `go`.
 - A round runs as soon as everyone has sent orders. Until then, new orders replace the earlier ones, and rivals aren't told of that.
 - Orders that arrive just after a round has run count for the next one. The reply names the round.
-- A player who has sent nothing when time is up waits three times. After three such rounds in a row, they're out.
+- A player who has sent nothing when time is up waits three times. After three such rounds in a row, they're out, unless the third is round 24. Everyone who was in that round gets the final board and the result.
 - A player who leaves or is put out can't win. Their engine is taken off, and their wagons are left loose where they stood.
 - The game ends early when fewer than two players remain, and the one who's left wins. Equal earnings are a tie.
 - Stopping the server decides no game. From then on, a lost connection doesn't count as leaving, and no round runs out of time.

@@ -41,7 +41,7 @@ Train 1 can send `go, switch, go 6`. It runs into the dead end, sets the points 
 | `drop front`, `drop rear` | Uncouples the wagon at that end. In its own village it's paid for, and anywhere else it blocks the track until someone collects it |
 | `wait` | Does nothing |
 
-Everyone's first order runs, then everyone's second, and then everyone's third. The first move passes to the next player each round. A train halts just short of whatever is in its way, and then goes on to its next order. If you send no orders for three rounds in a row, you're out and can't win.
+Everyone's first order runs, then everyone's second, and then everyone's third. The first move passes to the next player each round. A train halts just short of whatever is in its way, and then goes on to its next order. If you send no orders for three rounds in a row, you're out and can't win, but nobody is put out once the last round has run.
 
 ## What's proved, and what's tested
 
@@ -61,6 +61,7 @@ The lengths of the slopes and dead ends are only tested. So are the lane and the
 - A round that a player sent orders for sets their count of missed rounds back to 0, and any other adds one.
 - At the start, and as each round but the last ends, at least four wagons are loose or no siding is empty. That's before absent players are put out, which can empty a siding.
 - The result comes only after 24 rounds, or once fewer than two players remain. The winners are those remaining players who have earned the most.
+- If you're in the game when round 24 runs, and nobody in it has earned more, you win or tie.
 - No orders can make a round run for ever.
 
 Where trains start, where new wagons are bound, and their fares are only tested.

@@ -125,7 +125,9 @@ pub fn Game.remove_player(edit self, player: Str) {
   @railway.remove_engine(seat.engine)
 }
 
+// Those who are to be put out. After the last round, nobody can hold anything up, so they all stay.
 pub fn Game.absent_players(self) -> List<Text> {
+  if @round > round_count { return [] }
   @seats.filter(seat => seat.missed_rounds >= max_missed_rounds).map(seat => seat.player)
 }
 
