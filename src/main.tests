@@ -280,6 +280,34 @@ test "bad orders are refused, and leave the earlier ones in place" with scenario
   })
 }
 
+const long_line_refusal: Str = "That line is too long. A line may have 256 bytes.\n"
+
+test "a long line is only refused, and no part of it is obeyed" with scenarios {
+  line = each("try " + ["drop front"; 30].join(", "), "wait, wait, wait" + " ".repeat(300) + "quit")
+  with_server(() => {
+    start_game("andes", ["ann", "bob"])
+    _ = send("ann", "go, switch, go 6")
+    _ = receive("bob")
+    expect send("ann", line) == long_line_refusal
+    expect receive("bob") == ""
+    expect send("bob", "wait, wait, wait").contains("  ann: go 6 - ran 6\n")
+  })
+}
+
+test "a player gets the news while a huge line is unfinished, and one refusal" with scenarios {
+  with_server(() => {
+    start_game("andes", ["ann", "bob"])
+    _ = send("ann", "go, switch, go 6")
+    expect write_bytes("ann", "x".repeat(1_000_000), 1s).bytes() == long_line_refusal.bytes
+    _ = send("bob", "wait, wait, wait")
+    news = receive("ann")
+    expect news.starts_with("bob is ready.\n\nRound 1 ran:\n") and news.contains("Round 2 of 24")
+
+    board = without_clock(send("ann", "\nmap"))
+    expect board.contains("ann has 0 soles") and without_clock(news).ends_with(board)
+  })
+}
+
 fn without_clock(reply: Str) -> Text {
   reply.lines().map(line => line.cut_text(" Orders are due in").0).join("\n")
 }
