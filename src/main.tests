@@ -308,6 +308,72 @@ test "a player gets the news while a huge line is unfinished, and one refusal" w
   })
 }
 
+// What would cost a player their connection, seat or orders, if it were obeyed.
+table Danger | line: Str {
+  nothing    | ""
+  quit       | "quit"
+  leave      | "leave"
+  new_orders | "wait, wait, wait"
+}
+
+table Misfit    | line: Str {
+  late_start    | "start"
+  second_game   | "join alps"
+  two_orders    | "wait, wait"
+  unknown_order | "wait, fly, wait"
+  empty_try     | "try"
+}
+
+type Excess = Int where 1 <= it <= 100_000
+type Mistake = junk(List<u8>) | misfit(Misfit) | too_long(Danger, Excess, Danger)
+
+fn Mistake.line(self) -> List<u8> {
+  match self {
+    :junk(bytes) => concat(["?", bytes.filter(byte => byte != '\n' and byte != '\r')])
+    :misfit(misfit) => copy misfit.line.bytes
+    :too_long(head, excess, tail) =>
+      concat([head.line.pad_end(256 + excess - tail.line.size), tail.line])
+  }
+}
+
+// A line arrives in pieces of these sizes, and then the rest of it.
+type PieceSize = Int where 1 <= it <= 600
+type PieceSizes = List<PieceSize> where it.size <= 4
+data Slip { mistake: Mistake, piece_sizes: PieceSizes, has_crlf: Bool }
+type Slips = List<Slip> where it.size <= 6
+
+fn send_in_pieces(connection: Str, bytes: [u8], piece_sizes: [PieceSize]) -> Text {
+  var heard = "", sent = 0
+  for size in piece_sizes {
+    piece = bytes[sent..].first_items(size)
+    heard += write_bytes(connection, piece, 1s).bytes().utf8_lossy()
+    sent += piece.size
+  }
+
+  heard + write_bytes(connection, bytes[sent..], 1s).bytes().utf8_lossy()
+}
+
+test "whatever line is refused, I'm told once, and keep my connection, seat and orders" (
+  slips: Slips,
+) with scenarios {
+  with_server(() => {
+    start_game("andes", ["ann", "bob"])
+    _ = send("ann", "go, switch, go 6")
+    _ = receive("bob")
+    for slip in slips {
+      line = slip.mistake.line()
+      ending = if slip.has_crlf { "\r\n" } else { "\n" }
+      reply = send_in_pieces("ann", concat([line, ending]), slip.piece_sizes)
+      expect reply.count("\n") == 1 and (reply == long_line_refusal) == (line.size > 256)
+      expect send("ann", "games").starts_with("No game is waiting")
+    }
+
+    expect receive("bob") == ""
+    expect send("bob", "wait, wait, wait").contains("  ann: go 6 - ran 6\n")
+    expect receive("ann").contains("Round 2 of 24: bob, then ann.")
+  })
+}
+
 fn without_clock(reply: Str) -> Text {
   reply.lines().map(line => line.cut_text(" Orders are due in").0).join("\n")
 }
