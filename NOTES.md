@@ -6,7 +6,6 @@ SPEC.md is a short brief, so these were decided here. The owner may want them ot
 - **What does a halt cost?** Only the rest of that run. The train still carries out its later orders, from wherever it stopped.
 - **How finely are orders interleaved?** A whole order at a time, and not a length at a time.
 - **What if a connection drops?** That player has left the game, and can't come back to it. There are no accounts, and nothing is saved.
-- **Should a line that's too long lose the game?** It does, since it ends the connection, and a `try` of about 30 orders is enough. Instead, it could just be refused.
 - **Should late orders run in the next round?** They do, so a correction that just misses its round runs from the wrong place, unless the player replaces it in time. Instead, orders could name their round.
 - **Should a game be open to strangers?** It is. Anyone can join one, start it before the friends arrive, or fill the players' screens by joining and leaving. Instead, only the player who opened it could start it, or admit others.
 
@@ -20,10 +19,12 @@ SPEC.md is a short brief, so these were decided here. The owner may want them ot
 7. A player who goes quiet or disconnects can't hold up the game.
 8. Nothing that another player does can get me disconnected, so long as I read what I'm sent.
 9. If I'm still in the game when round 24 runs, and nobody in it has earned more, I win or tie.
+10. Once I have a name, a line that's refused costs me nothing: my connection, my seat and my orders are as they were.
 
 ## Other rules
 - A name, for a player or a game, is 1 to 16 letters or digits, and case is ignored. A player's name is theirs until they disconnect.
-- A bad name, a minute's silence before giving one, or a line over 256 bytes ends the connection. Other mistakes only get a message. A player who has a name may pause for any time, even in the middle of a line.
+- A bad name, a line over 256 bytes in place of one, or a minute's silence before giving one ends the connection. Other mistakes only get a message. A player who has a name may pause for any time, even in the middle of a line.
+- Once a player has a name, a line over 256 bytes, not counting its ending, is refused once, as soon as it's too long. No part of it is obeyed, and news still arrives while it's unfinished.
 - Any player who has joined can start the game. Nobody can join or watch after that.
 - Engines are numbered in the order that players joined, and start in Belen, Dorada, Arani and Espinar. Each has a wagon for the next village toward Chicla.
 - Before each round, new wagons appear in random empty sidings until four are loose, or no siding is empty. That's done before absent players are put out.

@@ -81,7 +81,7 @@ The round's length, and that the timer looks each second, are only tested. So is
 
 That the lobby and the connection add nothing about your orders to those reports, or to any other message, is only tested, by playing a scene twice with different orders and comparing what the others are sent. Nothing checks how long a reply takes.
 
-**Everything else** is only tested: reading what's typed, drawing the map, wording messages, and the limits on names, lines and connections.
+**Everything else** is only tested: reading what's typed, drawing the map, wording messages, and the limits on names, lines and connections. So is that a refused line, however long, leaves you connected.
 
 The proofs are about calls that don't panic. That a player is in the game that they act on, and that their train is on the line, is checked on every call. If such a check failed, that change would be dropped, and other games would go on.
 

@@ -16,6 +16,7 @@ pub const help: Str = embed "help.txt"
 
 pub table Refusal   | message: Str {
   unknown_command   | "That isn't a command. Type help to list them."
+  line_too_long     | "That line is too long. A line may have 256 bytes."
   bad_game_name     | "A game's name is 1 to 16 letters or digits, as in: join andes"
   already_in_game   | "You're already in a game. Type leave first."
   not_in_game       | "You aren't in a game. Type games to list them, or join NAME."

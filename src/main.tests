@@ -47,11 +47,24 @@ test "a first line that isn't a name closes the connection" with scenarios {
   })
 }
 
-test "a mistyped command doesn't close the connection, but a huge line does" with scenarios {
+const long_line_refusal: Str = "That line is too long. A line may have 256 bytes.\n"
+
+test "a mistyped command or a huge line doesn't close the connection" with scenarios {
   with_server(() => {
     sign_in("ann")
     expect send("ann", "dance").starts_with("That isn't a command.")
-    expect send("ann", "x".repeat(300)) == "That line is too long. Goodbye.\n"
+    expect send("ann", "x".repeat(300)) == long_line_refusal
+    expect send("ann", "{"x".repeat(300)}\n{"y".repeat(300)}\ndance")
+      == "{long_line_refusal}{long_line_refusal}That isn't a command. Type help to list them.\n"
+  })
+}
+
+test "a huge line in place of a name closes the connection" with scenarios {
+  first_try = each("", "ann\n")
+  with_server(() => {
+    sign_in("ann")
+    reply = write_bytes("stranger", "{first_try}{"bob".pad_end(257)}\n", 1s)
+    expect reply.bytes().ends_with("That line is too long. Goodbye.\n") and reply.is_closed()
   })
 }
 
@@ -61,7 +74,21 @@ test "a name can have 16 characters, and a line 256 bytes" with scenarios {
     sign_in(name)
     expect send(name, "join {name}0").starts_with("A game's name is")
     expect send(name, "join {name}".pad_end(256)).starts_with("{name} joined {name},")
-    expect send(name, "games".pad_end(257)) == "That line is too long. Goodbye.\n"
+    expect send(name, "games".pad_end(257)) == long_line_refusal
+    expect send(name, "games".pad_end(256)) == "{name}: {name}\n"
+  })
+}
+
+test "a line's ending doesn't count toward its 256 bytes, wherever it's split" with scenarios {
+  size = each(256, 257)
+  bytes = concat(["games".pad_end(size), each("\n", "\r\n")])
+  first_piece = each(255..=258)
+  with_server(() => {
+    sign_in("ann")
+    _ = send("ann", "join andes")
+    expect send_in_pieces("ann", bytes, [first_piece])
+      == if size == 256 { "andes: ann\n" } else { long_line_refusal }
+    expect send("ann", "games") == "andes: ann\n"
   })
 }
 
@@ -280,8 +307,6 @@ test "bad orders are refused, and leave the earlier ones in place" with scenario
   })
 }
 
-const long_line_refusal: Str = "That line is too long. A line may have 256 bytes.\n"
-
 test "a long line is only refused, and no part of it is obeyed" with scenarios {
   line = each("try " + ["drop front"; 30].join(", "), "wait, wait, wait" + " ".repeat(300) + "quit")
   with_server(() => {
@@ -305,6 +330,18 @@ test "a player gets the news while a huge line is unfinished, and one refusal" w
 
     board = without_clock(send("ann", "\nmap"))
     expect board.contains("ann has 0 soles") and without_clock(news).ends_with(board)
+  })
+}
+
+test "in the middle of a huge line, a hang-up is leaving and a shutdown says goodbye"
+    with scenarios {
+  with_server(() => {
+    start_game("andes", ["ann", "bob", "cat"])
+    for player in ["ann", "bob"] { _ = write_bytes(player, "x".repeat(300), 1s) }
+    close("ann")
+    expect receive("bob") == "ann left, and their engine is off the line.\n"
+    send_sigterm()
+    expect receive("bob") == "The server is shutting down. Goodbye.\n"
   })
 }
 

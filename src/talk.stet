@@ -32,6 +32,7 @@ pub fn handle_connection(edit connection: listener.Connection) {
   connection.idle_timeout = forever  // A player may wait a long time for friends to come.
   tell(player, "Hello, {player}. Type help for the rules, or join NAME to join or open a game.")
 
+  var is_line_refused = false  // whether what comes next is the rest of a line that's too long
   loop {
     outbox = shared_state.change(Shared, (state, _) => state.take_outbox(presence.player))
     connection.send(outbox.text)
@@ -44,7 +45,19 @@ pub fn handle_connection(edit connection: listener.Connection) {
       max_line_size,
       lobby.output_added.derive_from_text(player),
       () => shared_state.read(Shared, state => state.has_output(player)),
-    ) else continue
+    ) catch :too_long {
+      if not is_line_refused { tell(player, Refusal.line_too_long.message) }
+      is_line_refused = true
+
+      // This drops only what has arrived. `skip_line` would hold back news until the line ended.
+      connection.skip(connection.buffered().find_or_end('\n'))
+      continue
+    } else continue
+
+    if is_line_refused {
+      is_line_refused = false
+      continue
+    }
 
     text = line.utf8_lossy().trim().lower_ascii()
     if text == "quit" { return connection.send("Goodbye.\n") }

@@ -27,6 +27,11 @@ fn main() {
   for i, client in clients { client.add("player{i}\n".bytes) }
   for i, client in clients { read_until(client, "Hello, player{i}.") }
 
+  // This line is far over a connection's memory limit.
+  for _ in 0..1000 { clients[0].add("x".repeat(64 << 10).bytes) }
+  clients[0].add("\ngames\n".bytes)
+  read_until(clients[0], "A line may have 256 bytes.\nNo game is waiting")
+
   for i, client in clients { client.add("join game{i / 4}\n".bytes) }
 
   // Once help has been answered, the join before it has been too.
