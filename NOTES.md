@@ -1,13 +1,7 @@
 # Notes
 
 ## Open questions about the spec
-SPEC.md is a short brief, so these were decided here. The owner may want them otherwise.
-- **Are the sidings the dead ends?** Here they're separate. Each village has a passing siding, since with dead ends alone, loaded trains could hardly ever pass each other.
-- **What does a halt cost?** Only the rest of that run. The train still carries out its later orders, from wherever it stopped.
-- **How finely are orders interleaved?** A whole order at a time, and not a length at a time.
-- **What if a connection drops?** That player has left the game, and can't come back to it. There are no accounts, and nothing is saved.
-- **Should late orders run in the next round?** They do, so a correction that just misses its round runs from the wrong place, unless the player replaces it in time. Instead, orders could name their round.
-- **Should a game be open to strangers?** It is. Anyone can join one, start it before the friends arrive, or fill the players' screens by joining and leaving. Instead, only the player who opened it could start it, or admit others.
+None.
 
 ## Rules that must always hold
 1. No two vehicles ever share a length of track, and no train passes through anything.
@@ -20,24 +14,32 @@ SPEC.md is a short brief, so these were decided here. The owner may want them ot
 8. Nothing that another player does can get me disconnected, so long as I read what I'm sent.
 9. If I'm still in the game when round 24 runs, and nobody in it has earned more, I win or tie.
 10. Once I have a name, a line that's refused costs me nothing: my connection, my seat and my orders are as they were.
+11. Orders that name a round run in that round or not at all.
 
 ## Other rules
 - A name, for a player or a game, is 1 to 16 letters or digits, and case is ignored. A player's name is theirs until they disconnect.
 - A bad name, a line over 256 bytes in place of one, or a minute's silence before giving one ends the connection. Other mistakes only get a message. A player who has a name may pause for any time, even in the middle of a line.
 - Once a player has a name, a line over 256 bytes, not counting its ending, is refused once, as soon as it's too long. No part of it is obeyed, and news still arrives while it's unfinished.
-- Any player who has joined can start the game. Nobody can join or watch after that.
+- Anyone may join a game, but only the player who has been in it longest may start it. Nobody can join or watch after that.
+- Until then, anyone else's `start` is refused, and nobody else hears of it. The notice of a join names the starter once there are two players, and the notice that the starter has gone names the next one.
+- A player whose connection drops has left the game, and can't come back to it.
+- Each village has a passing siding, which is separate from the dead ends.
 - Engines are numbered in the order that players joined, and start in Belen, Dorada, Arani and Espinar. Each has a wagon for the next village toward Chicla.
 - Before each round, new wagons appear in random empty sidings until four are loose, or no siding is empty. That's done before absent players are put out.
 - A fare is 10 soles, plus 10 for each slope between where the wagon appeared and its village. It goes to whoever drops it there.
 - A train may be any length, and can't push a wagon that it hasn't coupled.
 - At a village's points, if a wagon touches the train on each track, `collect` takes the siding's. From a dead end, it reaches only the slope that the train is set for.
 - `siding` with no number does nothing if no siding lies ahead. With a number, it then acts as `go`.
+- Orders are interleaved a whole order at a time, and not a length at a time.
+- A halt costs only the rest of that run. The train carries out its later orders from wherever it stopped.
 - A round runs as soon as everyone has sent orders. Until then, new orders replace the earlier ones, and rivals aren't told of that.
-- Orders that arrive just after a round has run count for the next one. The reply names the round.
+- Bare orders that arrive just after a round has run count for the next one. The reply names the round.
+- Orders may name their round, as in `round 5: go, switch, go 6`. If that round is open, they're the same as bare orders. If not, they're refused: nothing is kept, rivals hear nothing, and it doesn't count as sending orders.
+- A line whose first word is `round`, or `round:`, is refused for the first of these that applies: no number from 1 to 24 and colon, badly written orders, being in no game, a game that hasn't started, and the wrong round.
 - A player who has sent nothing when time is up waits three times. After three such rounds in a row, they're out, unless the third is round 24. Everyone who was in that round gets the final board and the result.
 - A player who leaves or is put out can't win. Their engine is taken off, and their wagons are left loose where they stood.
 - The game ends early when fewer than two players remain, and the one who's left wins. Equal earnings are a tie.
 - Stopping the server decides no game. From then on, a lost connection doesn't count as leaving, and no round runs out of time.
 - `games` lists the first 20 games that have room, by name.
-- A player who has 32 KB of messages waiting isn't told who joins or leaves their game before it starts.
+- A player who has 32 KB of messages waiting isn't told who joins or leaves their game before it starts, even if that makes it theirs to start.
 - A player is disconnected if over 64 KB of messages are waiting, or if their client stops accepting them for a minute.
