@@ -11,7 +11,7 @@ Players connect with any line-by-line client, such as `nc 127.0.0.1 9000`. They 
 
 ## Playing
 
-Type your name, and then `join andes`, or any other name for a game. Once a friend has joined it too, type `start`. `help` has all the commands.
+Type your name, and then `join andes`, or any other name for a game. Once a friend has joined it too, type `start`. Anyone may join, but only the player who has been in the game longest can start it. If they go quiet, leave and open another. `help` has all the commands.
 
 ```
           1   2   3   4   5   6   7   8   9  10  11  12  13  14  15  16  17

@@ -14,17 +14,34 @@ pub type Command =
 
 pub const help: Str = embed "help.txt"
 
-pub table Refusal   | message: Str {
-  unknown_command   | "That isn't a command. Type help to list them."
-  line_too_long     | "That line is too long. A line may have 256 bytes."
-  bad_game_name     | "A game's name is 1 to 16 letters or digits, as in: join andes"
-  already_in_game   | "You're already in a game. Type leave first."
-  not_in_game       | "You aren't in a game. Type games to list them, or join NAME."
-  game_full         | "That game already has four players."
-  already_started   | "That game has already started."
-  not_started       | "The game hasn't started. Type start once two or more have joined."
-  too_few_players   | "A game needs at least two players."
-  wrong_order_count | "Send exactly three orders, with commas between, as in: go 3, reverse, wait"
+pub type Refusal =
+  | unknown_command
+  | line_too_long
+  | bad_game_name
+  | already_in_game
+  | not_in_game
+  | game_full
+  | already_started
+  | not_started
+  | too_few_players
+  | only_starter(Text)
+  | wrong_order_count
+
+pub fn Refusal.message(self) -> Text {
+  match self {
+    :unknown_command => "That isn't a command. Type help to list them."
+    :line_too_long => "That line is too long. A line may have 256 bytes."
+    :bad_game_name => "A game's name is 1 to 16 letters or digits, as in: join andes"
+    :already_in_game => "You're already in a game. Type leave first."
+    :not_in_game => "You aren't in a game. Type games to list them, or join NAME."
+    :game_full => "That game already has four players."
+    :already_started => "That game has already started."
+    :not_started => "The game hasn't started. Type start once two or more have joined."
+    :too_few_players => "A game needs at least two players."
+    :only_starter(starter) => "Only {starter} can start this game."
+    :wrong_order_count =>
+      "Send exactly three orders, with commas between, as in: go 3, reverse, wait"
+  }
 }
 
 pub fn parse(line: Str) -> Command {

@@ -3,7 +3,7 @@ Haul wagons to their villages. Whoever has earned the most after 24 rounds wins.
 Commands
   games           list the games that are waiting for players
   join NAME       join a game, or open it
-  start           begin, with two to four players
+  start           begin, with two to four players, if you've been in the game longest
   A, B, C         send your three secret orders, as in: go, switch, go 6
   try A, B, ...   see what orders would do if nobody else moved
   map             show the line again

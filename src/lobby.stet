@@ -30,6 +30,7 @@ data Visit { outbox: Outbox = Outbox {}, game_name: Text? = none }
 pub type Lobby {
   round_time: Duration,
   visits: Table<Text, Visit> = Table(),
+  // in the order of joining, so the starter is first
   gatherings: Table<Text, List<Text>> = Table(),
   games: Table<Text, Game> = Table(),
   deadlines: Table<Text, MonotonicTime> = Table(),  // for the current round of each of `games`
@@ -182,7 +183,7 @@ pub fn Lobby.obey(edit self, edit tx: Tx, player: Str, command: Command) {
     :help => @tell(edit tx, player, commands.help.trim_end())
     :games => @tell(edit tx, player, @list_gatherings())
     :join(name) => @join(edit tx, player, name)
-    :start => @start(edit tx, @game_name_of(player))
+    :start => @start(edit tx, player)
     :map => @tell(edit tx, player, @situation(@running_game_name_of(player)))
     :submit(plan) => @submit(edit tx, player, plan)
     :rehearse(all) => {
@@ -207,7 +208,8 @@ pub spec fn refusal_due(lobby: Lobby, player: Str, command: Command) -> Refusal?
     (:join(name), none) => if lobby.gatherings.get(name)?.size == 4 { :game_full } else { none }
     (_, none) => :not_in_game
     (:start, some(name)) => match lobby.gatherings.get(name) {
-      some(players) => if players.size < 2 { :too_few_players } else { none }
+      some(players) if players.size < 2 => :too_few_players
+      some(players) => if players[0] == player { none } else { :only_starter(players[0]) }
       none => :already_started
     }
     (:map | :submit(_) | :rehearse(_), some(name)) => if lobby.games.has(name) {
@@ -256,7 +258,7 @@ fn Lobby.join(edit self, edit tx: Tx, player: Str, name: Str) {
   hint = if players.size < min_players {
     "Waiting for another player."
   } else {
-    "Type start to begin."
+    "{players[0]} can type start to begin."
   }
 
   news = "{player} joined {name}, which now has {players.join(", ")}. {hint}"
@@ -264,9 +266,11 @@ fn Lobby.join(edit self, edit tx: Tx, player: Str, name: Str) {
   @tell_gathering(edit tx, name, player, news)
 }
 
-fn Lobby.start(edit self, edit tx: Tx, name: Str) {
+fn Lobby.start(edit self, edit tx: Tx, player: Str) {
+  name = @game_name_of(player)
   players = @gatherings.get(name) else fail Refusal.already_started
   if players.size < min_players { fail Refusal.too_few_players }
+  if players[0] != player { fail Refusal.only_starter(players[0]) }
 
   @games.put(name, Game(players, Random.bytes(8).load_le64(0)))
   @gatherings.remove(name)
@@ -387,9 +391,11 @@ fn Lobby.withdraw(edit self, edit tx: Tx, player: Str, name: Str) {
 
   if edit @gatherings.get_to_edit(name) is some(players) {
     @visits.at_to_edit(player).game_name = none
+    was_starter = players[0] == player
     players.retain(other => other != player)
     if players.is_empty() { return @gatherings.remove(name) }
-    return @tell_gathering(edit tx, name, player, "{player} left.")
+    handover: Text = if was_starter { " It's now {players[0]}'s game to start." } else { "" }
+    return @tell_gathering(edit tx, name, player, "{player} left.{handover}")
   }
 
   @unseat(edit tx, player, name)

@@ -137,7 +137,7 @@ fn start_game(name: Str, players: [Str]) {
   for player in players { _ = receive(player) }
 }
 
-test "players gather under a name, and any of them starts the game" with scenarios {
+test "players gather under a name, and the first of them starts the game" with scenarios {
   with_server(() => {
     for player in ["ann", "bob", "cat"] { sign_in(player) }
     expect send("ann", "games").starts_with("No game is waiting")
@@ -151,14 +151,57 @@ test "players gather under a name, and any of them starts the game" with scenari
     expect send("bob", "games") == "andes: ann\n"
 
     _ = send("bob", "join andes")
-    expect receive("ann") == "bob joined andes, which now has ann, bob. Type start to begin.\n"
-    opening = send("bob", "start")
+    expect receive("ann")
+      == "bob joined andes, which now has ann, bob. ann can type start to begin.\n"
+    opening = send("ann", "start")
     expect opening.contains("Round 1 of 24: ann, then bob.")
-    expect receive("ann") == opening
+    expect receive("bob") == opening
     expect send("ann", "map")
       .contains("bob has 0 soles, and [c]=[2> on the Dorada slope, with a wagon for Chicla (20)")
     expect send("ann", "start") == "That game has already started.\n"
     expect send("cat", "join andes") == "That game has already started.\n"
+  })
+}
+
+test "only the player who has been in a game longest can start it" with scenarios {
+  with_server(() => {
+    for player in ["ann", "bob", "cy"] { sign_in(player) }
+    _ = send("ann", "join andes")
+    notice = "bob joined andes, which now has ann, bob. ann can type start to begin.\n"
+    expect send("bob", "join andes") == notice and receive("ann") == notice
+
+    _ = send("cy", "join andes")
+    for player in ["ann", "bob"] { _ = receive(player) }
+    expect send("cy", "start") == "Only ann can start this game.\n"
+    for player in ["ann", "bob"] { expect receive(player) == "" }
+
+    expect send("ann", "leave") == "You left the game.\n"
+    for player in ["bob", "cy"] {
+      expect receive(player) == "ann left. It's now bob's game to start.\n"
+    }
+
+    expect send("ann", "join andes").ends_with("has bob, cy, ann. bob can type start to begin.\n")
+    expect send("ann", "start") == "Only bob can start this game.\n"
+    _ = send("cy", "leave")
+    expect receive("ann") == "cy left.\n"
+    expect send("bob", "start").contains("Round 1 of 24: bob, then ann.")
+    _ = receive("ann")
+    expect send("ann", "start") == "That game has already started.\n"
+  })
+}
+
+test "if the starter leaves as the others type start, only the next in line can" with scenarios {
+  with_server(() => {
+    for player in ["ann", "bob", "cat"] { _ = send(player, "{player}\njoin andes") }
+    for player in ["ann", "bob"] { _ = receive(player) }
+    lines = [("ann", "leave"), ("bob", "start"), ("cat", "start")]
+    replies = simulate(only: [], () => tasks.map(lines, ((player, line)) => send(player, line)))
+    if replies[1].contains("Only ann can start this game.") {
+      expect send("cat", "map").contains("The game hasn't started.")
+    } else {
+      expect replies[1].starts_with("ann left. It's now bob's game to start.\n")
+      expect send("cat", "map").contains("Round 1 of 24: bob, then cat.")
+    }
   })
 }
 
@@ -178,7 +221,7 @@ test "a game that everyone leaves before it starts is forgotten" with scenarios 
     }
 
     close("ann")
-    expect receive("bob") == "ann left.\n"
+    expect receive("bob") == "ann left. It's now bob's game to start.\n"
     expect send("bob", "leave") == "You left the game.\n"
     expect send("bob", "games").starts_with("No game is waiting")
   })
@@ -233,7 +276,8 @@ test "a shutdown doesn't hand the game to whoever is cut off last" with scenario
 test "a round that falls due during a shutdown doesn't run" with scenarios {
   scenarios.run(main, settings: ["--listen", "127.0.0.1:8090", "--round-time", "2s"], () => {
     for player in ["ann", "bob"] { _ = send(player, "{player}\njoin andes") }
-    _ = send("bob", "start")
+    expect send("ann", "start").contains("Round 1 of 24")
+    _ = receive("bob")
     heard = shut_down_during(() => [write_bytes("bob", "go", 5s).bytes().utf8_lossy()])
     expect heard == ["The server is shutting down. Goodbye.\n"]
   })
@@ -749,9 +793,9 @@ test "a stranger who keeps coming and going can't get a waiting player cut off" 
       expect not write_bytes("ann", "", 1s).is_closed()
     }
 
-    _ = send("bob", "join andes\nstart")
+    _ = send("bob", "join andes")
     expect receive("ann").starts_with("bob joined andes, which now has ann, bob.")
-    expect send("ann", "map").contains("Round 1 of 24: ann, then bob.")
+    expect send("ann", "start").contains("Round 1 of 24: ann, then bob.")
   })
 }
 
@@ -834,7 +878,7 @@ fn ModelGame.follow(edit self, player: Str, action: Action, is_free: Bool) {
         and @seats.size < 4 {
       @seats.push(ModelSeat { player })
     }
-    :start => if @has(player) and @round is none and @seats.size >= 2 { @round = 1 }
+    :start => if @players().first() == player and @round is none and @seats.size >= 2 { @round = 1 }
     :send_orders => for edit seat in @seats {
       if seat.player == player and @round is not none { seat.is_ready = true }
     }

@@ -46,7 +46,7 @@ pub fn handle_connection(edit connection: listener.Connection) {
       lobby.output_added.derive_from_text(player),
       () => shared_state.read(Shared, state => state.has_output(player)),
     ) catch :too_long {
-      if not is_line_refused { tell(player, Refusal.line_too_long.message) }
+      if not is_line_refused { tell(player, Refusal.line_too_long.message()) }
       is_line_refused = true
 
       // This drops only what has arrived. `skip_line` would hold back news until the line ended.
@@ -71,7 +71,7 @@ fn run_command(player: Str, text: Str) {
     (state, tx) => state.obey(edit tx, player, commands.parse(text)),
   ) catch e {
     match e {
-      Refusal(refusal) => tell(player, refusal.message)
+      Refusal(refusal) => tell(player, refusal.message())
       UnknownOrder(unknown) =>
         tell(player, "Order {unknown.position} isn't one that I know. Type help to list them.")
     }

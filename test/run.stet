@@ -32,7 +32,12 @@ fn main() {
   clients[0].add("\ngames\n".bytes)
   read_until(clients[0], "A line may have 256 bytes.\nNo game is waiting")
 
-  for i, client in clients { client.add("join game{i / 4}\n".bytes) }
+  // Whoever joins a game first is the one who can start it.
+  for i in 0..player_count by 4 { clients[i].add("join game{i / 4}\n".bytes) }
+  for i in 0..player_count by 4 { read_until(clients[i], "Waiting for another player.") }
+  for i, client in clients {
+    if i % 4 != 0 { client.add("join game{i / 4}\n".bytes) }
+  }
 
   // Once help has been answered, the join before it has been too.
   for client in clients { client.add("help\n".bytes) }
