@@ -43,6 +43,8 @@ Train 1 can send `go, switch, go 6`. It runs into the dead end, sets the points 
 
 Everyone's first order runs, then everyone's second, and then everyone's third. The first move passes to the next player each round. A train halts just short of whatever is in its way, and then goes on to its next order. If you send no orders for three rounds in a row, you're out and can't win, but nobody is put out once the last round has run.
 
+You can replace your orders until the round runs. The server can't tell which round bare orders were meant for, so a correction that just misses its round runs in the next, from wherever your train then is. To rule that out, name the round, as in `round 5: go, switch, go 6`. Those orders are refused unless round 5 is the one that's open.
+
 ## What's proved, and what's tested
 
 **On the line,** it's proved for every sequence of orders that:

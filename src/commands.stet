@@ -1,6 +1,9 @@
 // What a player can type, and what they're told when it can't be done.
+import ./game { round_count }
 import ./lobby { Name }
 import ./orders { Order, Plan }
+
+pub type Round = Int where 1 <= it <= round_count
 
 pub type Command =
   | help
@@ -8,7 +11,7 @@ pub type Command =
   | join(Name)
   | start
   | map
-  | submit(Plan)
+  | submit(Plan, Round?)  // With no round, the orders are for whichever is open.
   | rehearse(List<Order>)
   | leave
 
@@ -26,6 +29,8 @@ pub type Refusal =
   | too_few_players
   | only_starter(Text)
   | wrong_order_count
+  | bad_round
+  | wrong_round(Round, Int)  // the one that was named, and the one that's open
 
 pub fn Refusal.message(self) -> Text {
   match self {
@@ -41,6 +46,8 @@ pub fn Refusal.message(self) -> Text {
     :only_starter(starter) => "Only {starter} can start this game."
     :wrong_order_count =>
       "Send exactly three orders, with commas between, as in: go 3, reverse, wait"
+    :bad_round => "A round is 1 to 24, as in: round 5: go, switch, go 6"
+    :wrong_round(named, open) => "Those orders are for round {named}, but this is round {open}."
   }
 }
 
@@ -54,9 +61,24 @@ pub fn parse(line: Str) -> Command {
     ["map"] => :map
     ["try", ..] => :rehearse(orders.parse(line.trim_start().trim_prefix("try")))
     ["leave"] => :leave
-    else => :submit(parse_plan(line))
+    else => parse_submission(line)
   }
 }
+
+// Reads "go, switch, go 6" or "round 5: go, switch, go 6".
+fn parse_submission(line: Str) -> Command {
+  (label, rest) = line.cut(':')
+  match (label.words().list(), rest) {
+    (["round", number], some(plan)) => {
+      round = parse_round(number) else fail Refusal.bad_round
+      :submit(parse_plan(plan), round)
+    }
+    (["round", ..], _) => fail Refusal.bad_round
+    else => :submit(parse_plan(line), none)
+  }
+}
+
+fn parse_round(word: Str) -> Round? { Round.of(try word.to_int()) }
 
 fn parse_plan(line: Str) -> Plan {
   all = orders.parse(line) catch unknown {

@@ -5,6 +5,8 @@ Commands
   join NAME       join a game, or open it
   start           begin, with two to four players, if you've been in the game longest
   A, B, C         send your three secret orders, as in: go, switch, go 6
+  round N: A, B, C
+                  the same, but only if it's round N, as in: round 5: go, switch, go 6
   try A, B, ...   see what orders would do if nobody else moved
   map             show the line again
   leave, quit     give up the game, or disconnect

@@ -4,7 +4,7 @@ part secrecy
 
 import shared_state { SharedState, Table, Tx, Visitor }
 import tasks
-import ./commands { Command, Refusal }
+import ./commands { Command, Refusal, Round }
 import ./game { Game, Seat, max_missed_rounds, max_players, min_players }
 import ./orders { Plan }
 import ./railway { Railway }
@@ -154,12 +154,17 @@ pub fn Lobby.obey(edit self, edit tx: Tx, player: Str, command: Command) {
     succeeds
   }
 
+  // A refused command changes no game and nobody's seat, and nobody hears of it.
+  claim if fails {
+    goes_unnoticed(old self, player, self) and view_of(self, player) == view_of(old self, player)
+  }
+
   claim if command is :help | :games | :map | :rehearse(_) {
     goes_unnoticed(old self, player, self)
   }
 
-  claim if command is :submit(_) { reveals_only_readiness(old self, player, self) }
-  claim if succeeds and command is :submit(plan) { only_stores(old self, player, plan, self) }
+  claim if succeeds and command is :submit(_, _) { reveals_only_readiness(old self, player, self) }
+  claim if succeeds and command is :submit(plan, _) { only_stores(old self, player, plan, self) }
 
   // Short of starting a game with me, nothing that a stranger types can get me cut off.
   claim if game_of(old self, player) is none and command is not :start {
@@ -173,7 +178,7 @@ pub fn Lobby.obey(edit self, edit tx: Tx, player: Str, command: Command) {
 
   // `only_stores` leaves out the orders that complete a round. Those run as they were sent too.
   claim before Game.play_round(game) {
-    if command is :submit(plan) {
+    if command is :submit(plan, _) {
       game_of(old self, player) is some(earlier)
         and identical(game, with_plan(earlier, player, plan))
     }
@@ -185,7 +190,7 @@ pub fn Lobby.obey(edit self, edit tx: Tx, player: Str, command: Command) {
     :join(name) => @join(edit tx, player, name)
     :start => @start(edit tx, player)
     :map => @tell(edit tx, player, @situation(@running_game_name_of(player)))
-    :submit(plan) => @submit(edit tx, player, plan)
+    :submit(plan, round) => @submit(edit tx, player, plan, round)
     :rehearse(all) => {
       game = @games.at(@running_game_name_of(player))
       @tell(edit tx, player, report.rehearsal(game, player, all))
@@ -197,8 +202,8 @@ pub fn Lobby.obey(edit self, edit tx: Tx, player: Str, command: Command) {
   }
 }
 
-// Every other command is accepted. This doesn't look inside a game, so no refusal can give away
-// anyone's orders.
+// Every other command is accepted. All that this reads of a game is its round, so no refusal can
+// give away anyone's orders.
 pub spec fn refusal_due(lobby: Lobby, player: Str, command: Command) -> Refusal? {
   joined = lobby.visits.get(player)?.game_name
   match (command, joined) {
@@ -212,7 +217,13 @@ pub spec fn refusal_due(lobby: Lobby, player: Str, command: Command) -> Refusal?
       some(players) => if players[0] == player { none } else { :only_starter(players[0]) }
       none => :already_started
     }
-    (:map | :submit(_) | :rehearse(_), some(name)) => if lobby.games.has(name) {
+    (:submit(_, some(named)), some(name)) if lobby.games.get(name) is some(game) => if named
+        == game.round {
+      none
+    } else {
+      :wrong_round(named, game.round)
+    }
+    (:map | :submit(_, _) | :rehearse(_), some(name)) => if lobby.games.has(name) {
       none
     } else {
       :not_started
@@ -286,11 +297,14 @@ fn Lobby.open_round(edit self, edit tx: Tx, name: Str) {
   @tell_all(edit tx, name, @situation(name))
 }
 
-fn Lobby.submit(edit self, edit tx: Tx, player: Str, plan: Plan) {
-  claim reveals_only_readiness(old self, player, self)
+fn Lobby.submit(edit self, edit tx: Tx, player: Str, plan: Plan, round: Round?) {
+  claim if succeeds { reveals_only_readiness(old self, player, self) }
   claim if succeeds { only_stores(old self, player, plan, self) }
 
   name = @running_game_name_of(player)
+  open = @games.at(name).round
+  if round is some(named) and named != open { fail Refusal.wrong_round(named, open) }
+
   edit game = @games.at_to_edit(name)
   is_first_plan = not game.seat_of(player).has_plan()
   game.submit(player, plan)

@@ -351,6 +351,80 @@ test "bad orders are refused, and leave the earlier ones in place" with scenario
   })
 }
 
+test "orders that name a round are taken in that round, and refused in any other" with scenarios {
+  with_server(() => {
+    start_game("andes", ["ann", "bob"])
+    _ = send("ann", "go, switch, go 6")
+    _ = send("bob", "wait, wait, wait")
+    _ = receive("ann")
+    expect send("ann", "ROUND  2 :drop front, wait, wait")
+      == "Your orders for round 2: drop front, wait, wait\nann is ready.\n"
+    expect receive("bob") == "ann is ready.\n"
+    for round in [1, 3] {
+      expect send("ann", "round {round}: go, go, go")
+        == "Those orders are for round {round}, but this is round 2.\n"
+    }
+
+    expect receive("bob") == ""
+    expect send("bob", "wait, wait, wait").contains("ann has 20 soles")
+    expect send("bob", "wait, wait, wait")
+      == "Your orders for round 3: wait, wait, wait\nbob is ready.\n"
+    expect send("ann", "round 3: wait, wait, wait").contains("Round 3 ran")
+  })
+}
+
+test "a bad round is refused first, and a wrong one last" with scenarios {
+  with_server(() => {
+    start_game("andes", ["ann", "bob"])
+    sign_in("cy")
+    for player in ["ann", "cy"] {
+      for line in ["round 0: go, go, go", "round 25: go, go, go", "round 1 go, go, go", "round"] {
+        expect send(player, line) == "A round is 1 to 24, as in: round 5: go, switch, go 6\n"
+      }
+
+      expect send(player, "round 2: go, go")
+        == "Send exactly three orders, with commas between, as in: go 3, reverse, wait\n"
+      for bad in ["go, fly, go", "dance"] {
+        expect send(player, "round 2: {bad}") == send(player, bad)
+      }
+    }
+
+    expect send("cy", "round 1: go, go, go")
+      == "You aren't in a game. Type games to list them, or join NAME.\n"
+    _ = send("cy", "join alps")
+    expect send("cy", "round 2: go, go, go").starts_with("The game hasn't started.")
+    expect receive("bob") == ""
+  })
+}
+
+test "orders for another round don't count as sending orders" with scenarios {
+  with_server(() => {
+    start_game("andes", ["ann", "bob"])
+    for round in 1..=3 {
+      _ = send("bob", "wait, wait, wait")
+      expect send("ann", "round 24: go, go, go").ends_with("but this is round {round}.\n")
+      wait(115s)
+      expect receive("bob") == ""
+      wait(5s)
+      expect receive("bob").contains("Round {round} ran")
+      expect receive("ann").ends_with("so you're out.\n") == (round == 3)
+    }
+  })
+}
+
+test "a correction that races its round runs in that round or not at all" with scenarios {
+  with_server(() => {
+    start_game("andes", ["ann", "bob"])
+    _ = send("ann", "go 1, wait, wait")
+    lines = [("ann", "round 1: go 2, wait, wait"), ("bob", "wait, wait, wait")]
+    replies = simulate(only: [], () => tasks.map(lines, ((player, line)) => send(player, line)))
+    is_late = replies[0].contains("Those orders are for round 1, but this is round 2.")
+    expect replies[1].contains(if is_late { "ann: go 1 - ran 1" } else { "ann: go 2 - ran 2" })
+    wait(121s)
+    expect receive("bob").count("ann: wait - stood still") == 3
+  })
+}
+
 test "a long line is only refused, and no part of it is obeyed" with scenarios {
   line = each("try " + ["drop front"; 30].join(", "), "wait, wait, wait" + " ".repeat(300) + "quit")
   with_server(() => {
@@ -403,6 +477,8 @@ table Misfit    | line: Str {
   two_orders    | "wait, wait"
   unknown_order | "wait, fly, wait"
   empty_try     | "try"
+  bad_round     | "round 25: wait, wait, wait"
+  wrong_round   | "round 2: wait, wait, wait"
 }
 
 type Excess = Int where 1 <= it <= 100_000
@@ -592,6 +668,8 @@ test "nothing that a player does puts off the end of a round" with scenarios {
     ("ann", "go 2, wait, wait"),  // new orders in place of earlier ones
     ("bob", "go 2, wait, wait"),
     ("bob", "map\ntry go\nhelp\ngames\nstart\njoin andes\ngo, fly, go"),
+    ("bob", "round 2: go, go, go"),
+    ("bob", "x".repeat(300)),
     ("bob", "leave"),
     ("bob", "quit"),
     ("eve", "eve\njoin andes"),
@@ -723,11 +801,11 @@ test "games don't all start with the same wagons" with scenarios {
   })
 }
 
-test "help explains every order" with scenarios {
+test "help explains every order, and how to name a round" with scenarios {
   with_server(() => {
     sign_in("ann")
     help = send("ann", "help")
-    for word in ["go", "siding", "reverse", "switch", "collect", "drop", "wait"] {
+    for word in ["go", "siding", "reverse", "switch", "collect", "drop", "wait", "round"] {
       expect help.contains("\n  {word} ")
     }
   })
@@ -807,14 +885,29 @@ test "a long list of games is cut short" with scenarios {
 }
 
 type Visitor = ann | bob | cat | dan | eve
-type Action = join_andes | join_alps | start | send_orders | map | leave | hang_up | sit_out_round
+
+type Action =
+  | join_andes
+  | join_alps
+  | start
+  | send_orders
+  | orders_for_round_1
+  | orders_for_round_2
+  | long_line
+  | map
+  | leave
+  | hang_up
+  | sit_out_round
 
 fn act(visitor: Visitor, action: Action) -> scenarios.Reply {
-  line = match action {
+  line: Text = match action {
     :join_andes => "join andes"
     :join_alps => "join alps"
     :start => "start"
     :send_orders => "go, switch, drop front"
+    :orders_for_round_1 => "round 1: go, switch, drop front"
+    :orders_for_round_2 => "round 2: go, switch, drop front"
+    :long_line => "leave".pad_end(257)
     :map => "map"
     :leave => "leave"
     :hang_up => {
@@ -859,6 +952,12 @@ fn ModelGame.has(self, player: Str) -> Bool { @seats.any(seat => seat.player == 
 
 fn ModelGame.players(self) -> List<Text> { @seats.map(seat => seat.player) }
 
+fn ModelGame.make_ready(edit self, player: Str) {
+  for edit seat in @seats {
+    if seat.player == player { seat.is_ready = true }
+  }
+}
+
 fn ModelGame.end_round(edit self) {
   round = @round else return
   @round = round + 1
@@ -879,12 +978,12 @@ fn ModelGame.follow(edit self, player: Str, action: Action, is_free: Bool) {
       @seats.push(ModelSeat { player })
     }
     :start => if @players().first() == player and @round is none and @seats.size >= 2 { @round = 1 }
-    :send_orders => for edit seat in @seats {
-      if seat.player == player and @round is not none { seat.is_ready = true }
-    }
+    :send_orders => if @round is not none { @make_ready(player) }
+    :orders_for_round_1 => if @round == 1 { @make_ready(player) }
+    :orders_for_round_2 => if @round == 2 { @make_ready(player) }
     :leave | :hang_up => @seats.retain(seat => seat.player != player)
     :sit_out_round => @end_round()
-    :map => {}
+    :map | :long_line => {}
   }
 
   if @round is not none and @seats.size < 2 { self = ModelGame { name: @name } }
