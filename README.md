@@ -63,7 +63,7 @@ The lengths of the slopes and dead ends are only tested. So are the lane and the
 - A round that a player sent orders for sets their count of missed rounds back to 0, and any other adds one.
 - At the start, and as each round but the last ends, at least four wagons are loose or no siding is empty. That's before absent players are put out, which can empty a siding.
 - The result comes only after 24 rounds, or once fewer than two players remain. The winners are those remaining players who have earned the most.
-- If you're in the game when round 24 runs, and nobody in it has earned more, you win or tie.
+- If you're in the game when round 24 runs, and nobody in it has earned more, you win or tie. That you're sent the final board and the result is only tested.
 - No orders can make a round run for ever.
 
 Where trains start, where new wagons are bound, and their fares are only tested.
@@ -71,7 +71,9 @@ Where trains start, where new wagons are bound, and their fares are only tested.
 **Of time and commands,** it's proved that:
 - Each round has a deadline, and nothing that a player does moves it. When the timer finds that it has passed, the round runs.
 - A round never waits once it has every remaining player's orders, and no command or disconnection runs it sooner.
-- A well-formed command is refused exactly when it doesn't apply, as when a game is full or hasn't started.
+- A well-formed command is refused exactly when it doesn't apply, as when a game is full or hasn't started, someone else is its starter, or orders name a round that isn't open. That changes no game and nobody's seat or orders, and nobody else hears of it.
+- Orders that name a round are kept only while that round is open, and no orders outlast their round. Reading the round's number from the line is only tested.
+- Once a game is yours to start, nobody else can start it or take it over. That it passes to whoever joined next is only tested.
 - Someone who isn't in a running game can't get you cut off by filling your 64 KB of waiting messages, whatever they type short of `start`, or by disconnecting.
 
 The round's length, and that the timer looks each second, are only tested. So is who is in which game, including that a player is put out after three missed rounds or on disconnecting. A plain model checks that on random visits. That stopping the server decides no game is only tested too. That a running game's reports fit in those 64 KB isn't proved.
@@ -83,7 +85,7 @@ The round's length, and that the timer looks each second, are only tested. So is
 
 That the lobby and the connection add nothing about your orders to those reports, or to any other message, is only tested, by playing a scene twice with different orders and comparing what the others are sent. Nothing checks how long a reply takes.
 
-**Everything else** is only tested: reading what's typed, drawing the map, wording messages, and the limits on names, lines and connections. So is that a refused line, however long, leaves you connected.
+**Everything else** is only tested: reading what's typed, drawing the map, wording messages, and the limits on names, lines and connections. So is that a line that's too long or badly written is refused at no cost to you, and that no refusal ends your connection.
 
 The proofs are about calls that don't panic. That a player is in the game that they act on, and that their train is on the line, is checked on every call. If such a check failed, that change would be dropped, and other games would go on.
 

@@ -38,6 +38,11 @@ pub type Game {
     @seats.count(seat => seat.engine == engine) == if @railway.trains.has(engine) { 1 } else { 0 }
   }
 
+  // No orders outlast the round that they were sent in.
+  claim every method {
+    @round == old @round or every seat in @seats { not seat.has_plan() }
+  }
+
 // An order that has run.
 pub data Move { player: Text, order: Order, outcome: Outcome }
 

@@ -72,6 +72,15 @@ pub spec fn crowds_out_nobody(before: Lobby, player: Str, after: Lobby) -> Bool 
   }
 }
 
+// Whether every game that someone else could start is still waiting, and is still theirs to start.
+pub spec fn displaces_no_starter(before: Lobby, player: Str, after: Lobby) -> Bool {
+  every name: Text {
+    if before.gatherings.get(name) is some([starter, ..]) and starter != player {
+      after.gatherings.get(name) is some([first, ..]) and first == starter
+    }
+  }
+}
+
 pub shared port Shared = SharedState<Lobby>
 
 fn Lobby.visit_tables(edit self, edit visitor: Visitor) {
@@ -94,6 +103,7 @@ pub fn Lobby.arrive(edit self, player: Name) -> Bool {
 
 pub fn Lobby.depart(edit self, edit tx: Tx, player: Str) {
   claim if game_of(old self, player) is none { crowds_out_nobody(old self, player, self) }
+  claim displaces_no_starter(old self, player, self)
   claim before Game.play_round(game) {
     every seat in game.seats { seat.has_plan() }
   }
@@ -169,6 +179,13 @@ pub fn Lobby.obey(edit self, edit tx: Tx, player: Str, command: Command) {
   // Short of starting a game with me, nothing that a stranger types can get me cut off.
   claim if game_of(old self, player) is none and command is not :start {
     crowds_out_nobody(old self, player, self)
+  }
+
+  claim displaces_no_starter(old self, player, self)
+
+  // Orders that name a round are only ever kept for that round.
+  claim before Game.submit(game, _, _) {
+    if command is :submit(_, some(named)) { game.round == named }
   }
 
   // No command runs a round, even on a copy, while someone may still send orders for it.
@@ -262,9 +279,9 @@ fn Lobby.list_gatherings(self) -> Text {
 fn Lobby.join(edit self, edit tx: Tx, player: Str, name: Str) {
   if @visits.at(player).game_name is not none { fail Refusal.already_in_game }
   if @games.has(name) { fail Refusal.already_started }
-  edit players = @gatherings.get_or_insert(name, [])
-  if players.size == max_players { fail Refusal.game_full }
+  if @gatherings.get(name)?.size == max_players { fail Refusal.game_full }
 
+  edit players = @gatherings.get_or_insert(name, [])
   players.push(player)
   hint = if players.size < min_players {
     "Waiting for another player."
@@ -402,6 +419,7 @@ fn Lobby.situation(self, name: Str) -> Text {
 // Takes a player out of a game, whether or not it has started.
 fn Lobby.withdraw(edit self, edit tx: Tx, player: Str, name: Str) {
   claim if not (old @games).has(name) { crowds_out_nobody(old self, player, self) }
+  claim displaces_no_starter(old self, player, self)
 
   if edit @gatherings.get_to_edit(name) is some(players) {
     @visits.at_to_edit(player).game_name = none
