@@ -19,7 +19,7 @@ None.
 ## Other rules
 - A name, for a player or a game, is 1 to 16 letters or digits, and case is ignored. A player's name is theirs until they disconnect.
 - A bad name, a line over 256 bytes in place of one, or a minute's silence before giving one ends the connection. Other mistakes only get a message. A player who has a name may pause for any time, even in the middle of a line.
-- Once a player has a name, a line over 256 bytes, not counting its ending, is refused once, as soon as it's too long. No part of it is obeyed, and news still arrives while it's unfinished.
+- Once a player has a name, a line over 256 bytes, not counting its ending, is refused once, without waiting for its end. No part of it is obeyed, and news still arrives while it's unfinished.
 - Anyone may join a game, but only the player who has been in it longest may start it. Nobody can join or watch after that.
 - Until then, anyone else's `start` is refused, and nobody else hears of it. The notice of a join names the starter once there are two players, and the notice that the starter has gone names the next one.
 - A player whose connection drops has left the game, and can't come back to it.
