@@ -10,18 +10,30 @@ None.
 4. A wagon has at most one engine, and never vanishes before it's delivered.
 5. I'm paid for each wagon that I drop at its own village, and no wagon is paid for twice.
 6. Nobody learns my orders before they run.
-7. A player who goes quiet or disconnects can't hold up the game.
+7. In a game that started with two or more people, a player who goes quiet or disconnects can't hold it up.
 8. Nothing that another player does can get me disconnected, so long as I read what I'm sent.
 9. If I'm still in the game when round 24 runs, and nobody in it has earned more, I win or tie.
 10. Once I have a name, a line that's refused costs me nothing: my connection, my seat and my orders are as they were.
 11. Orders that name a round run in that round or not at all.
+12. A robot's orders for a round are the same whatever I send or try in that round.
+13. A robot can do nothing on the line that I couldn't do in its seat.
+14. No round waits for a robot, and no game outlasts its last person.
 
 ## Other rules
-- A name, for a player or a game, is 1 to 16 letters or digits, and case is ignored. A player's name is theirs until they disconnect.
+- A player is a person or a robot. The rules about connections, commands and missed rounds are for people.
+- A name, for a person or a game, is 1 to 16 letters or digits, and case is ignored. A player's name is theirs until they disconnect.
 - A bad name, a line over 256 bytes in place of one, or a minute's silence before giving one ends the connection. Other mistakes only get a message. A player who has a name may pause for any time, even in the middle of a line.
 - Once a player has a name, a line over 256 bytes, not counting its ending, is refused once, without waiting for its end. No part of it is obeyed, and news still arrives while it's unfinished.
-- Anyone may join a game, but only the player who has been in it longest may start it. Nobody can join or watch after that.
+- Anyone may join a game, but only its starter, the person who has been in it longest, may start it. Nobody can join or watch after that.
 - Until then, anyone else's `start` is refused, and nobody else hears of it. The notice of a join names the starter once there are two players, and the notice that the starter has gone names the next one.
+- Before the start, `add robot` seats robot-1, then robot-2, then robot-3, and `remove robot` takes out the one added last. Each is announced as a person's join or leave is.
+- Those two commands are refused for the first of these that applies: being in no game, a game that has started, not being the starter, and a full game or one with no robot.
+- A robot counts toward the least of two players and the most of four. It gets its engine, moves first, is paid and wins as a person does. It's never the starter, announced as ready or put out.
+- A robot chooses its orders as the round opens, from the board and the round's number alone. It keeps them even if someone then leaves.
+- If some three orders would deliver a wagon with nobody else moving, a robot's orders would too. Otherwise it works toward a fare, and if trains block every fare, it tries to clear the jam.
+- Beside one person who joined first and only waits, over a hundred games, a lone robot averages at least 180 soles, and three robots at least 85 each.
+- With a hundred games of one person and three robots being played at once, every reply comes within two seconds.
+- A game that starts with one person has no deadlines and no missed rounds, and its headings end "Take your time." One that starts with two or more people keeps its clock, whoever leaves.
 - A player whose connection drops has left the game, and can't come back to it.
 - Each village has a passing siding, which is separate from the dead ends.
 - Engines are numbered in the order that players joined, and start in Belen, Dorada, Arani and Espinar. Each has a wagon for the next village toward Chicla.
@@ -32,14 +44,15 @@ None.
 - `siding` with no number does nothing if no siding lies ahead. With a number, it then acts as `go`.
 - Orders are interleaved a whole order at a time, and not a length at a time.
 - A halt costs only the rest of that run. The train carries out its later orders from wherever it stopped.
-- A round runs as soon as everyone has sent orders. Until then, new orders replace the earlier ones, and rivals aren't told of that.
+- A round runs as soon as every person has sent orders. Until then, new orders replace the earlier ones, and rivals aren't told of that.
 - Bare orders that arrive just after a round has run count for the next one. The reply names the round.
 - Orders may name their round, as in `round 5: go, switch, go 6`. If that round is open, they're the same as bare orders. If not, they're refused: nothing is kept, rivals hear nothing, and it doesn't count as sending orders.
 - A line whose first word is `round`, or `round:`, is refused for the first of these that applies: no number from 1 to 24 and colon, badly written orders, being in no game, a game that hasn't started, and the wrong round.
 - A player who has sent nothing when time is up waits three times. After three such rounds in a row, they're out, unless the third is round 24. Everyone who was in that round gets the final board and the result.
 - A player who leaves or is put out can't win. Their engine is taken off, and their wagons are left loose where they stood.
 - The game ends early when fewer than two players remain, and the one who's left wins. Equal earnings are a tie.
+- When a game's last person leaves, disconnects or is put out, before or after the start, it ends with no result, and its name is free.
 - Stopping the server decides no game. From then on, a lost connection doesn't count as leaving, and no round runs out of time.
 - `games` lists the first 20 games that have room, by name.
-- A player who has 32 KB of messages waiting isn't told who joins or leaves their game before it starts, even if that makes it theirs to start.
+- A player who has 32 KB of messages waiting isn't told who joins or leaves their game before it starts, even if that makes it theirs to start. Their own join, `add robot` or `remove robot` is always answered.
 - A player is disconnected if over 64 KB of messages are waiting, or if their client stops accepting them for a minute.
