@@ -60,7 +60,7 @@ pub spec fn is_clear(railway: Railway, place: Place) -> Bool {
 }
 
 // `none` stands for a place beyond the buffers.
-fn Railway.obstacle_at(self, spot: Place?) -> Obstacle? {
+pub fn Railway.obstacle_at(self, spot: Place?) -> Obstacle? {
   claim (result is none) == (spot is some(place) and is_clear(self, place))
 
   place = spot else return :buffers
@@ -426,7 +426,7 @@ fn Railway.collect(edit self, engine: Engine, end: End) -> Outcome {
 }
 
 // Where a loose wagon touches this end of the train by way of this lane, if one does.
-fn Railway.loose_beyond(self, train: Train, side: Side, lane: Lane) -> Place? {
+pub fn Railway.loose_beyond(self, train: Train, side: Side, lane: Lane) -> Place? {
   place = try train.place_beyond(side, lane, 1)
   if train.may_take(lane) and @loose.has(place) { place } else { none }
 }

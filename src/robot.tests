@@ -1,0 +1,80 @@
+import random
+import ./track { Slope }
+
+fn Railway.obey(edit self, engine: Engine, line: Str) {
+  for order in orders.parse(line) { _ = @carry_out(engine, order) }
+}
+
+fn delivers(take railway: Railway, engine: Engine, all: [Order]) -> Bool {
+  all.any(order => railway.carry_out(engine, order) is :delivered(_))
+}
+
+// Every order that a player could give. No slope has room for a run of over 16.
+fn every_order() -> List<Order> {
+  var all = orders.parse(
+    "go, siding, reverse, switch, collect front, collect rear, drop front, drop rear, wait"
+  )
+  for distance in 1..=16 { all.extend([:go(distance), :siding(distance)]) }
+  all
+}
+
+// The slow and obvious search. Only a drop delivers, so the last order is one of those.
+fn can_deliver_in_three(railway: Railway, engine: Engine) -> Bool {
+  all = every_order()
+  all.any(first => all.any(second => End.all.any(end => {
+    delivers(railway, engine, [first, second, :drop(end)])
+  })))
+}
+
+// A line after up to 150 random orders, so trains are of any length and wagons stand anywhere.
+// Wagons are often bound for the village that they appear in, to make deliveries common.
+fn muddled_line(seed: u64) -> Railway {
+  var rng = random.new(seed), railway = Railway()
+  for i, slope in rng.sample(Slope.all, rng.between(1, 4)) {
+    railway.add_train(i + 1, slope, Slope.all[rng.below(5)], 20)
+  }
+
+  all = every_order()
+  for _ in 0..rng.below(150) {
+    slope = Slope.all[rng.below(5)]
+    if railway.is_siding_empty(slope) {
+      destination = if rng.chance(0.5) { slope } else { Slope.all[rng.below(5)] }
+      railway.add_wagon(slope, destination, 10 * rng.between(2, 5))
+    }
+
+    order = all[rng.below(if rng.chance(0.7) { 8 } else { all.size })]
+    _ = railway.carry_out(rng.between(1, railway.trains.size), order)
+  }
+
+  railway
+}
+
+test "if some three orders would deliver a wagon, a robot's do" (seed: u64) {
+  set_time_limit(120s)
+  railway = muddled_line(seed)
+  for engine, _ in railway.trains {
+    expect delivers(railway, engine, choose_orders(railway, engine))
+      == can_deliver_in_three(railway, engine)
+  }
+}
+
+test "a robot delivers a wagon that it can only couple by stopping just past the points" {
+  var railway = Railway()
+  railway.add_train(1, :chicla, :chicla, 20)
+  railway.add_train(2, :belen, :dorada, 30)
+  railway.add_wagon(:chicla, :arani, 30)
+
+  // In Chicla's siding, this leaves its own wagon on column 10, behind Arani's on column 8.
+  railway.obey(1, "reverse, go 2, reverse, siding, collect front, go 1")
+  railway.remove_engine(1)
+  railway.obey(2, "go, switch")
+  expect orders.to_line(choose_orders(railway, 2)) == "go 10, collect rear, drop rear"
+}
+
+test "a robot goes on to a second delivery in the same round" {
+  var railway = Railway()
+  railway.add_train(1, :belen, :belen, 20)
+  railway.add_wagon(:belen, :belen, 30)
+  railway.obey(1, "go 3, reverse, siding, collect front, reverse, go 1, reverse")
+  expect orders.to_line(choose_orders(railway, 1)) == "drop front, go 1, drop front"
+}
