@@ -9,6 +9,8 @@ pub type Command =
   | help
   | games
   | join(Name)
+  | add_robot
+  | remove_robot
   | start
   | map
   | submit(Plan, Round?)  // With no round, the orders are for whichever is open.
@@ -28,6 +30,8 @@ pub type Refusal =
   | not_started
   | too_few_players
   | only_starter(Text)
+  | only_starter_seats_robots(Text)
+  | no_robot
   | wrong_order_count
   | bad_round
   | wrong_round(Round, Int)  // the one that was named, and the one that's open
@@ -44,6 +48,8 @@ pub fn Refusal.message(self) -> Text {
     :not_started => "The game hasn't started. Type start once two or more have joined."
     :too_few_players => "A game needs at least two players."
     :only_starter(starter) => "Only {starter} can start this game."
+    :only_starter_seats_robots(starter) => "Only {starter} can add or remove robots."
+    :no_robot => "This game has no robot."
     :wrong_order_count =>
       "Send exactly three orders, with commas between, as in: go 3, reverse, wait"
     :bad_round => "A round is 1 to 24, as in: round 5: go, switch, go 6"
@@ -57,6 +63,8 @@ pub fn parse(line: Str) -> Command {
     ["games"] => :games
     ["join", name] => :join(Name.of(name) else fail Refusal.bad_game_name)
     ["join", ..] => fail Refusal.bad_game_name
+    ["add", "robot"] => :add_robot
+    ["remove", "robot"] => :remove_robot
     ["start"] => :start
     ["map"] => :map
     ["try", ..] => :rehearse(orders.parse(line.trim_start().trim_prefix("try")))

@@ -2,6 +2,7 @@
 import random
 import ./orders { Order, Plan, orders_per_round }
 import ./railway { Engine, Outcome, Railway }
+import ./robot
 import ./track { Slope }
 import ./train { Fare }
 
@@ -16,6 +17,11 @@ pub const max_missed_rounds = 3
 
 // With five villages, this leaves a siding free of wagons.
 const wagons_on_offer = 4
+
+// In the order that they're added. No person's name can have a hyphen.
+pub const robot_names: List<Text> = ["robot-1", "robot-2", "robot-3"]
+
+pub fn is_robot(player: Str) -> Bool { robot_names.has(player) }
 
 // `plan` is private, so the code that words messages can't read it.
 pub type Seat {
@@ -120,6 +126,13 @@ pub fn Game.submit(edit self, player: Str, plan: Plan) {
   @seats[@position_of(player)].plan = plan
 }
 
+// A robot is given the line and not the game, so it can't see anyone's plan, or the wagons to come.
+pub fn Game.submit_for_robots(edit self) {
+  for edit seat in @seats {
+    if is_robot(seat.player) { seat.plan = robot.choose_orders(@railway, seat.engine) }
+  }
+}
+
 // The player gives up their engine, their orders and their chance to win.
 pub fn Game.remove_player(edit self, player: Str) {
   // The others keep their turns and their orders.
@@ -138,7 +151,9 @@ pub fn Game.absent_players(self) -> List<Text> {
 
 pub fn Game.has_all_plans(self) -> Bool { @seats.all(seat => seat.has_plan()) }
 
-pub fn Game.is_over(self) -> Bool { @round > round_count or @seats.size < min_players }
+pub fn Game.is_over(self) -> Bool {
+  @round > round_count or @seats.size < min_players or @seats.all(seat => is_robot(seat.player))
+}
 
 // Runs everyone's first order, then everyone's second, and then everyone's third. A player who
 // sent none waits.

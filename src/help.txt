@@ -3,7 +3,9 @@ Haul wagons to their villages. Whoever has earned the most after 24 rounds wins.
 Commands
   games           list the games that are waiting for players
   join NAME       join a game, or open it
-  start           begin, with two to four players, if you've been in the game longest
+  add robot       seat a computer player, if the game is yours to start
+  remove robot    take out the robot that was added last
+  start           begin, with two to four players, if no person joined before you
   A, B, C         send your three secret orders, as in: go, switch, go 6
   round N: A, B, C
                   the same, but only if it's round N, as in: round 5: go, switch, go 6

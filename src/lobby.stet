@@ -5,7 +5,7 @@ part secrecy
 import shared_state { SharedState, Table, Tx, Visitor }
 import tasks
 import ./commands { Command, Refusal, Round }
-import ./game { Game, Seat, max_missed_rounds, max_players, min_players }
+import ./game { Game, Seat, is_robot, max_missed_rounds, max_players, min_players, robot_names }
 import ./orders { Plan }
 import ./railway { Railway }
 import ./report
@@ -29,9 +29,8 @@ data Visit { outbox: Outbox = Outbox {}, game_name: Text? = none }
 // A game's name is in `gatherings` until it starts, and then in `games` until it ends.
 pub type Lobby {
   round_time: Duration,
-  visits: Table<Text, Visit> = Table(),
-  // in the order of joining, so the starter is first
-  gatherings: Table<Text, List<Text>> = Table(),
+  visits: Table<Text, Visit> = Table(),           // Robots have none.
+  gatherings: Table<Text, List<Text>> = Table(),  // in the order of joining
   games: Table<Text, Game> = Table(),
   deadlines: Table<Text, MonotonicTime> = Table(),  // for the current round of each of `games`
 }
@@ -130,22 +129,22 @@ pub fn Lobby.tell(edit self, edit tx: Tx, player: Str, message: Str) {
 }
 
 fn Lobby.tell_all(edit self, edit tx: Tx, name: Str, message: Str) {
-  claim tells_just(old self, (old self).players_in(name), message, self)
+  claim tells_just(old self, (old self).people_in(name), message, self)
 
-  players = @players_in(name)
-  for i, player in players {
-    invariant tells_just(old self, players[..i], message, self)
+  people = @people_in(name)
+  for i, player in people {
+    invariant tells_just(old self, people[..i], message, self)
 
     @tell(edit tx, player, message)
   }
 }
 
-// Tells a gathering that `mover` has come or gone. A stranger can do that faster than others read,
-// so this skips those who are far behind, who would otherwise be cut off.
+// Tells a gathering that `mover`, or a robot at their command, has come or gone. That can happen
+// faster than others read, so this skips those who are far behind, who would otherwise be cut off.
 fn Lobby.tell_gathering(edit self, edit tx: Tx, name: Str, mover: Str, news: Str) {
   claim crowds_out_nobody(old self, mover, self)
 
-  for player in @players_in(name) {
+  for player in @people_in(name) {
     has_room = @visits.at(player).outbox.text.size + news.size < max_outbox_size / 2
     if has_room or player == mover { @tell(edit tx, player, news) }
   }
@@ -205,6 +204,8 @@ pub fn Lobby.obey(edit self, edit tx: Tx, player: Str, command: Command) {
     :help => @tell(edit tx, player, commands.help.trim_end())
     :games => @tell(edit tx, player, @list_gatherings())
     :join(name) => @join(edit tx, player, name)
+    :add_robot => @add_robot(edit tx, player)
+    :remove_robot => @remove_robot(edit tx, player)
     :start => @start(edit tx, player)
     :map => @tell(edit tx, player, @situation(@running_game_name_of(player)))
     :submit(plan, round) => @submit(edit tx, player, plan, round)
@@ -231,7 +232,15 @@ pub spec fn refusal_due(lobby: Lobby, player: Str, command: Command) -> Refusal?
     (_, none) => :not_in_game
     (:start, some(name)) => match lobby.gatherings.get(name) {
       some(players) if players.size < 2 => :too_few_players
-      some(players) => if players[0] == player { none } else { :only_starter(players[0]) }
+      some(players) if starter_of(players) != player => :only_starter(starter_of(players))
+      some(_) => none
+      none => :already_started
+    }
+    (:add_robot | :remove_robot, some(name)) => match lobby.gatherings.get(name) {
+      some(players) if starter_of(players) != player =>
+        :only_starter_seats_robots(starter_of(players))
+      some(players) if command is :add_robot => if players.size == 4 { :game_full } else { none }
+      some(players) => if players.any(is_robot) { none } else { :no_robot }
       none => :already_started
     }
     (:submit(_, some(named)), some(name)) if lobby.games.get(name) is some(game) => if named
@@ -259,9 +268,15 @@ fn Lobby.running_game_name_of(self, player: Str) -> Text {
   name
 }
 
-fn Lobby.players_in(self, name: Str) -> List<Text> {
-  if @gatherings.get(name) is some(players) { return players }
-  @games.at(name).seats.map(seat => seat.player)
+fn Lobby.people_in(self, name: Str) -> List<Text> {
+  people_among(@gatherings.get(name) else @games.at(name).seats.map(seat => seat.player))
+}
+
+fn people_among(players: [Text]) -> List<Text> { players.filter(player => not is_robot(player)) }
+
+// The person who has been in a gathering longest.
+fn starter_of(players: [Text]) -> Text {
+  players.first_where(player => not is_robot(player)) else panic("a gathering has a person")
 }
 
 fn Lobby.list_gatherings(self) -> Text {
@@ -279,26 +294,54 @@ fn Lobby.list_gatherings(self) -> Text {
 fn Lobby.join(edit self, edit tx: Tx, player: Str, name: Str) {
   if @visits.at(player).game_name is not none { fail Refusal.already_in_game }
   if @games.has(name) { fail Refusal.already_started }
+
+  news = @admit(player, name)
+  @visits.at_to_edit(player).game_name = name
+  @tell_gathering(edit tx, name, player, news)
+}
+
+// Adds a person or a robot to a gathering, and returns the notice of that.
+fn Lobby.admit(edit self, player: Str, name: Str) -> Text {
   if @gatherings.get(name)?.size == max_players { fail Refusal.game_full }
 
   edit players = @gatherings.get_or_insert(name, [])
   players.push(player)
   hint = if players.size < min_players {
-    "Waiting for another player."
+    "Waiting for another player. Type add robot to play the computer."
   } else {
-    "{players[0]} can type start to begin."
+    "{starter_of(players)} can type start to begin."
   }
 
-  news = "{player} joined {name}, which now has {players.join(", ")}. {hint}"
-  @visits.at_to_edit(player).game_name = name
+  "{player} joined {name}, which now has {players.join(", ")}. {hint}"
+}
+
+// The gathering whose robots this player may add and remove.
+fn Lobby.gathering_led_by(self, player: Str) -> Text {
+  name = @game_name_of(player)
+  starter = starter_of(@gatherings.get(name) else fail Refusal.already_started)
+  if starter != player { fail Refusal.only_starter_seats_robots(starter) }
+  name
+}
+
+fn Lobby.add_robot(edit self, edit tx: Tx, player: Str) {
+  name = @gathering_led_by(player)
+  robot = robot_names.get(@gatherings.at(name).count(is_robot)) else fail Refusal.game_full
+  news = @admit(robot, name)
   @tell_gathering(edit tx, name, player, news)
+}
+
+fn Lobby.remove_robot(edit self, edit tx: Tx, player: Str) {
+  name = @gathering_led_by(player)
+  at = @gatherings.at(name).find_last_where(is_robot) else fail Refusal.no_robot
+  robot = @gatherings.at_to_edit(name).remove(at)
+  @tell_gathering(edit tx, name, player, "{robot} left.")
 }
 
 fn Lobby.start(edit self, edit tx: Tx, player: Str) {
   name = @game_name_of(player)
   players = @gatherings.get(name) else fail Refusal.already_started
   if players.size < min_players { fail Refusal.too_few_players }
-  if players[0] != player { fail Refusal.only_starter(players[0]) }
+  if starter_of(players) != player { fail Refusal.only_starter(starter_of(players)) }
 
   @games.put(name, Game(players, Random.bytes(8).load_le64(0)))
   @gatherings.remove(name)
@@ -310,6 +353,7 @@ fn Lobby.open_round(edit self, edit tx: Tx, name: Str) {
   claim @deadlines.has(name)
   claim identical(@games, old @games) and spares_other_games(old self, name, self)
 
+  @games.at_to_edit(name).submit_for_robots()
   @deadlines.put(name, Clock.monotonic() + @round_time)
   @tell_all(edit tx, name, @situation(name))
 }
@@ -423,10 +467,15 @@ fn Lobby.withdraw(edit self, edit tx: Tx, player: Str, name: Str) {
 
   if edit @gatherings.get_to_edit(name) is some(players) {
     @visits.at_to_edit(player).game_name = none
-    was_starter = players[0] == player
+    was_starter = starter_of(players) == player
     players.retain(other => other != player)
-    if players.is_empty() { return @gatherings.remove(name) }
-    handover: Text = if was_starter { " It's now {players[0]}'s game to start." } else { "" }
+    if players.all(is_robot) { return @gatherings.remove(name) }
+    handover: Text = if was_starter {
+      " It's now {starter_of(players)}'s game to start."
+    } else {
+      ""
+    }
+
     return @tell_gathering(edit tx, name, player, "{player} left.{handover}")
   }
 
@@ -445,6 +494,7 @@ fn Lobby.unseat(edit self, edit tx: Tx, player: Str, name: Str) {
   @tell_all(edit tx, name, "{player} left, and their engine is off the line.")
 }
 
+// If only robots are left, there's nobody to tell, so the game ends with no result.
 fn Lobby.finish(edit self, edit tx: Tx, name: Str) {
   // Nobody is declared the winner of a game that still has rounds to play, and players for them.
   proved require @games.get(name) is some(ended) and (ended.round > 24 or ended.seats.size < 2)
@@ -462,7 +512,7 @@ fn Lobby.finish(edit self, edit tx: Tx, name: Str) {
     name,
     "\n{report.board(game)}\n\n{report.ending(game)} Type join NAME to play again.",
   )
-  for player in @players_in(name) { @visits.at_to_edit(player).game_name = none }
+  for player in @people_in(name) { @visits.at_to_edit(player).game_name = none }
   @games.remove(name)
   @deadlines.remove(name)
 }

@@ -16,7 +16,8 @@ test "news of a gathering fills at most half an outbox, but my own join is alway
     lobby.obey(edit tx, player, :join("andes"))
   }
 
-  expect lobby.take_outbox("ann").text.ends_with("now has ann. Waiting for another player.\n")
+  expect lobby.take_outbox("ann").text
+    .ends_with("now has ann. Waiting for another player. Type add robot to play the computer.\n")
   (size, is_told) = each((32_757, true), (32_758, false))
   lobby.tell(edit tx, "ann", "x".repeat(size))
   lobby.depart(edit tx, "bob")

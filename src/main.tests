@@ -126,15 +126,16 @@ test "a shutdown tells the players, and doesn't wait for them" with scenarios {
   })
 }
 
-// Signs the players in, starts a game, and reads all that they've been sent so far.
-fn start_game(name: Str, players: [Str]) {
-  for player in players {
+// Signs the people in, starts a game, and reads all that they've been sent so far.
+fn start_game(name: Str, people: [Str], robot_count: Int = 0) {
+  for player in people {
     sign_in(player)
     _ = send(player, "join {name}")
   }
 
-  expect send(players[0], "start").contains("Round 1 of 24")
-  for player in players { _ = receive(player) }
+  for _ in 0..robot_count { _ = send(people[0], "add robot") }
+  expect send(people[0], "start").contains("Round 1 of 24")
+  for player in people { _ = receive(player) }
 }
 
 test "players gather under a name, and the first of them starts the game" with scenarios {
@@ -144,7 +145,7 @@ test "players gather under a name, and the first of them starts the game" with s
     expect send("ann", "start").starts_with("You aren't in a game.")
     expect send("ann", "join the andes").starts_with("A game's name is")
     expect send("ann", "JOIN Andes")
-      == "ann joined andes, which now has ann. Waiting for another player.\n"
+      == "ann joined andes, which now has ann. Waiting for another player. Type add robot to play the computer.\n"
     expect send("ann", "start") == "A game needs at least two players.\n"
     expect send("ann", "map").starts_with("The game hasn't started.")
     expect send("ann", "join other").starts_with("You're already in a game.")
@@ -801,13 +802,15 @@ test "games don't all start with the same wagons" with scenarios {
   })
 }
 
-test "help explains every order, and how to name a round" with scenarios {
+test "help explains every order, how to name a round, and robots" with scenarios {
   with_server(() => {
     sign_in("ann")
     help = send("ann", "help")
     for word in ["go", "siding", "reverse", "switch", "collect", "drop", "wait", "round"] {
       expect help.contains("\n  {word} ")
     }
+
+    for command in ["add robot", "remove robot"] { expect help.contains("\n  {command} ") }
   })
 }
 
@@ -881,6 +884,118 @@ test "a long list of games is cut short" with scenarios {
   with_server(() => {
     for i in 0..22 { _ = send("p{i}", "p{i}\njoin g{i}") }
     expect send("p0", "games").lines()[19..] == ["g7: p7", "and 2 more"]
+  })
+}
+
+test "the starter adds and removes robots, which take seats as people do" with scenarios {
+  with_server(() => {
+    for player in ["ann", "bob", "cy"] { sign_in(player) }
+    _ = send("ann", "join andes\nadd robot")
+    _ = send("bob", "join andes")
+    _ = receive("ann")
+    notice = "robot-2 joined andes, which now has ann, robot-1, bob, robot-2. ann can type start to begin.\n"
+    expect send("ann", "add robot") == notice and receive("bob") == notice
+    for (player, line) in [("ann", "add robot"), ("cy", "join andes")] {
+      expect send(player, line) == "That game already has four players.\n"
+    }
+
+    for line in ["add robot", "remove robot"] {
+      expect send("bob", line) == "Only ann can add or remove robots.\n"
+    }
+
+    expect receive("ann") == ""
+    expect send("ann", "remove robot") == "robot-2 left.\n" and receive("bob") == "robot-2 left.\n"
+    expect send("cy", "games") == "andes: ann, robot-1, bob\n"
+    expect send("ann", "remove robot") == "robot-1 left.\n"
+    expect send("ann", "remove robot") == "This game has no robot.\n"
+    expect send("ann", "add robot")
+      .starts_with("robot-1 joined andes, which now has ann, bob, robot-1.")
+    expect send("ann", "add robot").starts_with("robot-2 joined")
+    _ = send("bob", "leave")
+    expect send("ann", "add robot").contains("now has ann, robot-1, robot-2, robot-3.")
+    expect send("ann", "add robot") == "That game already has four players.\n"
+  })
+}
+
+test "robots come and go only before a game starts, and no person has their names" with scenarios {
+  line = each("add robot", "remove robot")
+  with_server(() => {
+    sign_in("cy")
+    expect send("cy", line) == "You aren't in a game. Type games to list them, or join NAME.\n"
+    start_game("andes", ["ann", "bob"], robot_count: 1)
+    for player in ["ann", "bob"] {
+      expect send(player, line) == "That game has already started.\n"
+    }
+
+    expect send("newcomer", "robot-1").ends_with("A name is 1 to 16 letters or digits. Goodbye.\n")
+  })
+}
+
+test "when a robot and three people go for the last two seats at once, two get in" with scenarios {
+  with_server(() => {
+    for player in ["bob", "cat", "dan"] { sign_in(player) }
+    _ = send("ann", "ann\njoin andes\nadd robot")
+    lines = [
+      ("ann", "add robot"),
+      ("bob", "join andes"),
+      ("cat", "join andes"),
+      ("dan", "join andes"),
+    ]
+    replies = simulate(only: [], () => tasks.map(lines, ((player, line)) => send(player, line)))
+    expect replies.count(reply => reply.contains("That game already has four players.")) == 2
+    expect send("ann", "start").count(", then ") == 3
+  })
+}
+
+test "a robot is never the starter, and a gathering ends with its last person" with scenarios {
+  does_start = each(true, false)
+  with_server(() => {
+    sign_in("cy")
+    _ = send("ann", "ann\njoin andes\nadd robot")
+    _ = send("bob", "bob\njoin andes")
+    _ = send("ann", "leave")
+    expect receive("bob") == "ann left. It's now bob's game to start.\n"
+    if does_start {
+      opening = send("bob", "start")
+      expect opening.contains("robot-1 has 0 soles, and <1]=[c] on the Belen slope")
+      expect opening.contains("Round 1 of 24: robot-1, then bob.")
+    } else {
+      _ = send("bob", "leave")
+      expect send("cy", "games") == "No game is waiting for players. Type join NAME to open one.\n"
+    }
+  })
+}
+
+test "no round waits for a robot, and a game ends when its last person is put out" with scenarios {
+  scenarios.run(main, settings: ["--listen", "127.0.0.1:8090", "--round-time", "1s"], () => {
+    for player in ["ann", "bob"] { _ = send(player, "{player}\njoin andes") }
+    opening = send("ann", "add robot\nadd robot\nstart\nwait, wait, wait")
+    expect opening.contains("then robot-2. Orders are due in 1 second.\nYour orders for round 1")
+    expect not opening.contains("Round 1 ran") and opening.count("is ready") == 1
+
+    _ = send("bob", "leave")
+    news = write_bytes("ann", "", 1ms).bytes().utf8_lossy()
+    expect news.starts_with("bob left, and their engine is off the line.\n\nRound 1 ran:")
+    expect news.ends_with("robot-1, then robot-2, then ann. Orders are due in 1 second.\n")
+
+    wait(10s)
+    ending = receive("ann")
+    expect ending.contains("Round 4 ran") and not ending.contains("Round 5")
+    expect ending.ends_with("You've missed 3 rounds in a row, so you're out.\n")
+    expect not ending.contains("Game over") and not ending.contains("is ready")
+    expect send("bob", "join andes").contains("bob joined andes, which now has bob.")
+  })
+}
+
+test "a game goes on while a person and a robot remain, and ends with that person" with scenarios {
+  robot_count = each(1, 2)
+  with_server(() => {
+    start_game("andes", ["ann", "bob"], robot_count)
+    _ = send("ann", "leave")
+    expect send("bob", "wait, wait, wait").ends_with("Orders are due in 120 seconds.\n")
+    close("bob")
+    wait(1s)
+    expect send("ann", "join andes").starts_with("ann joined andes, which now has ann.")
   })
 }
 
