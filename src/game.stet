@@ -37,6 +37,7 @@ pub type Game {
   pub readonly railway: Railway,
   pub readonly seats: List<Seat>,  // in the order that they move this round
   pub readonly round: Int = 1,
+  pub readonly has_clock: Bool,  // Someone who starts as the only person keeps nobody waiting.
   rng: random.Rng,
 }
   // Each player has a train of their own, and no train is left on the line without a player.
@@ -77,7 +78,8 @@ pub fn Game.new(players: [Text], seed: u64) -> Game {
     seats.push(Seat { player, engine: i + 1 })
   }
 
-  var game = Game { railway, seats, rng: random.new(seed) }
+  has_clock = players.count(player => not is_robot(player)) >= 2
+  var game = Game { railway, seats, has_clock, rng: random.new(seed) }
   game.offer_wagons()
   game
 }

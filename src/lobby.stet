@@ -32,7 +32,7 @@ pub type Lobby {
   visits: Table<Text, Visit> = Table(),           // Robots have none.
   gatherings: Table<Text, List<Text>> = Table(),  // in the order of joining
   games: Table<Text, Game> = Table(),
-  deadlines: Table<Text, MonotonicTime> = Table(),  // for the current round of each of `games`
+  deadlines: Table<Text, MonotonicTime> = Table(),  // for this round of each game with a clock
 }
   claim every name: Text { not (@gatherings.has(name) and @games.has(name)) }
   claim every method except [open_round] {
@@ -354,7 +354,7 @@ fn Lobby.open_round(edit self, edit tx: Tx, name: Str) {
   claim identical(@games, old @games) and spares_other_games(old self, name, self)
 
   @games.at_to_edit(name).submit_for_robots()
-  @deadlines.put(name, Clock.monotonic() + @round_time)
+  if @games.at(name).has_clock { @deadlines.put(name, Clock.monotonic() + @round_time) }
   @tell_all(edit tx, name, @situation(name))
 }
 
@@ -455,9 +455,13 @@ pub fn Lobby.play_if_overdue(edit self, edit tx: Tx, name: Str, now: MonotonicTi
 
 fn Lobby.situation(self, name: Str) -> Text {
   game = @games.at(name)
-  ms_left = max((@deadlines.at(name) - Clock.monotonic()).ms(), 0)
-  time_left = ms_left.ceil_div(1000).with_noun("second", "seconds")
-  "\n{report.board(game)}\n\n{report.round_heading(game)} Orders are due in {time_left}."
+  "\n{report.board(game)}\n\n{report.round_heading(game)} {@time_notice(name)}"
+}
+
+fn Lobby.time_notice(self, name: Str) -> Text {
+  deadline = @deadlines.get(name) else return "Take your time."
+  ms_left = max((deadline - Clock.monotonic()).ms(), 0)
+  "Orders are due in {ms_left.ceil_div(1000).with_noun("second", "seconds")}."
 }
 
 // Takes a player out of a game, whether or not it has started.

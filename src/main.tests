@@ -958,7 +958,7 @@ test "a robot is never the starter, and a gathering ends with its last person" w
     if does_start {
       opening = send("bob", "start")
       expect opening.contains("robot-1 has 0 soles, and <1]=[c] on the Belen slope")
-      expect opening.contains("Round 1 of 24: robot-1, then bob.")
+      expect opening.ends_with("Round 1 of 24: robot-1, then bob. Take your time.\n")
     } else {
       _ = send("bob", "leave")
       expect send("cy", "games") == "No game is waiting for players. Type join NAME to open one.\n"
@@ -996,6 +996,50 @@ test "a game goes on while a person and a robot remain, and ends with that perso
     close("bob")
     wait(1s)
     expect send("ann", "join andes").starts_with("ann joined andes, which now has ann.")
+  })
+}
+
+test "one person can play a robot, and each round runs as soon as she sends orders" with scenarios {
+  with_server(() => {
+    sign_in("ann")
+    expect send("ann", "join andes")
+      == "ann joined andes, which now has ann. Waiting for another player. Type add robot to play the computer.\n"
+    expect send("ann", "add robot")
+      == "robot-1 joined andes, which now has ann, robot-1. ann can type start to begin.\n"
+    opening = send("ann", "start")
+    expect opening.contains(
+      "robot-1 has 0 soles, and [c]=[2> on the Dorada slope, with a wagon for Chicla (20)"
+    )
+    expect opening.ends_with("Round 1 of 24: ann, then robot-1. Take your time.\n")
+
+    first = send("ann", "go, switch, go 6")
+    expect first.count("\n  ann: ") == 3 and first.count("\n  robot-1: ") == 3
+    expect first.ends_with("Round 2 of 24: robot-1, then ann. Take your time.\n")
+    second = send("ann", "round 2: drop front, wait, wait")
+    expect second.contains("ann has 20 soles")
+    expect not (opening + first + second).contains("robot-1 is ready")
+  })
+}
+
+test "a game that starts with one person has no clock, and ends when she leaves" with scenarios {
+  scenarios.run(main, settings: ["--listen", "127.0.0.1:8090", "--round-time", "1s"], () => {
+    start_game("andes", ["ann"], robot_count: 3)
+    wait(each(5s, 10m))
+    expect receive("ann") == ""
+    expect send("ann", "map")
+      .ends_with("Round 1 of 24: ann, then robot-1, then robot-2, then robot-3. Take your time.\n")
+    expect send("ann", "leave") == "You left the game.\n"
+    expect send("ann", "join andes").starts_with("ann joined andes, which now has ann. ")
+  })
+}
+
+test "a game with no clock doesn't inherit one from the last of its name" with scenarios {
+  with_server(() => {
+    start_game("andes", ["ann", "bob"], robot_count: 2)
+    for player in ["ann", "bob"] { _ = send(player, "leave") }
+    expect send("ann", "join andes\nadd robot\nstart").ends_with("Take your time.\n")
+    wait(10m)
+    expect receive("ann") == ""
   })
 }
 
