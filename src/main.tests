@@ -1043,6 +1043,66 @@ test "a game with no clock doesn't inherit one from the last of its name" with s
   })
 }
 
+test "a robot is paid, and beats a person who only waits" with scenarios {
+  with_server(() => {
+    start_game("andes", ["ann"], robot_count: 1)
+    var heard = ""
+    for _ in 1..=24 { heard += send("ann", "wait, wait, wait") }
+    expect heard.contains("  robot-1: drop front - DELIVERED to Chicla for 20 soles")
+    expect heard.ends_with("Game over. robot-1 wins. Type join NAME to play again.\n")
+  })
+}
+
+// The robots' orders in round 3, if that's when Ann types these lines.
+fn robots_orders_after(lines: Str) -> List<Text> {
+  var heard = ""
+  with Random = FakeRandom {} {  // Each call gets the same wagons.
+    with_server(() => {
+      start_game("andes", ["ann"], robot_count: 2)
+      for line in ["go, switch, go 6", "drop front, wait, wait"] { _ = send("ann", line) }
+      heard = send("ann", lines)
+    })
+  }
+
+  expect heard.contains("Round 3 ran")
+  robots_orders_in(heard)
+}
+
+fn robots_orders_in(report: Str) -> List<Text> {
+  report.lines()
+    .filter(line => line.starts_with("  robot-"))
+    .map(line => copy line.cut_text(" - ").0)
+}
+
+test "a robot's orders are the same whatever I try or send" (tried: Plan, sent: Plan)
+    with scenarios {
+  expected = robots_orders_after("wait, wait, wait")
+  expect expected.size == 6
+  expect robots_orders_after("try go, switch, go\nreverse, go, switch") == expected
+  expect robots_orders_after("try {orders.to_line(tried)}\n{orders.to_line(sent)}") == expected
+}
+
+// The robot's orders in round 2, if Ann types this while she's blocking its way to Belen.
+fn robots_orders_behind_ann(line: Str) -> List<Text> {
+  var heard = ""
+  with Random = FakeRandom {} {
+    with_server(() => {
+      start_game("andes", ["ann", "bob"], robot_count: 1)
+      _ = send("ann", "reverse, go 3, wait")
+      _ = send("bob", "wait, wait, wait")
+      _ = send("ann", line)
+      heard = send("bob", "wait, wait, wait")
+    })
+  }
+
+  expect heard.contains("Round 2 ran")
+  robots_orders_in(heard)
+}
+
+test "a robot keeps its orders when a train leaves the line in mid-round" with scenarios {
+  expect robots_orders_behind_ann("leave") == robots_orders_behind_ann("wait, wait, wait")
+}
+
 type Visitor = ann | bob | cat | dan | eve
 
 type Action =

@@ -2,43 +2,75 @@
 // orders on copies of that, as a person does with `try`.
 import ./orders { End, Order, Plan, orders_per_round }
 import ./railway { Engine, Outcome, Railway }
-import ./track { Lane }
-import ./train { Train }
+import ./region { Region }
+import ./track { Lane, Place, Side, Slope, village_columns }
+import ./train { Train, Wagon }
+
+// What a robot reckons that an order is worth, when it weighs a higher fare against a longer route.
+const soles_per_order = 4
+
+// A wagon that's left standing blocks the line, so that counts as this many more orders.
+const penalty_for_dropping = 3
+
+// Thinking holds up every other game, and uses the memory of the connection that ran the round. So
+// a search gives up once it has looked at this many positions.
+const max_positions = 800
 
 pub fn choose_orders(take railway: Railway, engine: Engine) -> Plan {
-  var plan = List<Order>()
-  while plan.size < orders_per_round {
-    orders_left = orders_per_round - plan.size
-    route = quickest_delivery(railway, engine, orders_left) else [:wait]
-    for order in route.first_items(orders_left) {
-      _ = railway.carry_out(engine, order)
-      plan.push(order)
-    }
+  var trial = Trial { railway, engine }
+  while trial.route.size < orders_per_round {
+    orders_left = orders_per_round - trial.route.size
+    start = Trial { railway: copy trial.railway, engine }
+    route = quickest_delivery(start, orders_left)
+      else route_to_fare(start)
+      else List.filled(orders_left, Order.wait)
+    trial = trial.then(route.first_items(orders_left))
   }
 
-  plan
+  trial.route
 }
 
 // Some orders, and how they'd leave the line if nobody else moved.
-data Trial { railway: Railway, engine: Engine, route: List<Order> = [], outcome: Outcome = :waited }
+data Trial {
+  railway: Railway,
+  engine: Engine,
+  route: List<Order> = [],
+  outcome: Outcome = :waited,  // of the last order
+  wagons_left_standing: Int = 0,
+}
 
 fn Trial.train(self) -> read Train { @railway.trains[@engine] }
 
-fn Trial.then(self, order: Order) -> Trial {
-  var railway = @railway
-  outcome = railway.carry_out(@engine, order)
-  Trial { railway, engine: @engine, route: @route + [order], outcome }
+fn Trial.then(self, more: [Order]) -> Trial {
+  var trial = copy self
+  for order in more {
+    trial.outcome = trial.railway.carry_out(@engine, order)
+    trial.route.push(order)
+    if trial.outcome is :dropped(_) { trial.wagons_left_standing += 1 }
+  }
+
+  trial
 }
 
 // The shortest route to a delivery, if there's one of at most `limit` orders. This misses none.
-fn quickest_delivery(railway: Railway, engine: Engine, limit: Int) -> List<Order>? {
-  var trials: List<Trial> = [Trial { railway, engine }]
+fn quickest_delivery(start: Trial, limit: Int) -> List<Order>? {
   for size in 1..=limit {
-    for trial in trials {
-      if deliverable_end(trial.train()) is some(end) { return trial.route + [Order.drop(end)] }
-    }
+    if delivery_after(start, size - 1) is some(route) { return route }
+  }
 
-    if size < limit { trials = trials.flat_map(trial => trial.every_step()) }
+  none
+}
+
+// Tries every way to give `count` more orders, and then drop a wagon in its village.
+fn delivery_after(trial: Trial, count: Size) -> List<Order>? {
+  decreases count
+
+  if count == 0 {
+    return trial.route + [Order.drop(try deliverable_end(trial.train()))]
+  }
+
+  for order in trial.next_orders(clear => List.filled_by(clear, i => i + 1)) {
+    if delivery_after(trial.then([order]), count - 1) is some(route) { return route }
   }
 
   none
@@ -52,16 +84,111 @@ fn deliverable_end(train: Train) -> End? {
   })
 }
 
-// Each thing that one more order can do, apart from a second run in a row, which gets no nearer to
-// a delivery than one longer run does.
-fn Trial.every_step(self) -> List<Trial> {
-  var steps = @standing_orders().map(order => @then(order))
-  if @outcome is :ran(_, _) { return steps }
-  for lane in @lanes_ahead() {
-    for distance in 1..=@clear_distance(lane) { steps.push(@then(run(lane, distance))) }
+// The route to one delivery that best repays its orders, if other trains stay where they are. This
+// is an A* search. It queues routes and replays them, since a trial takes far more memory.
+fn route_to_fare(start: Trial) -> List<Order>? {
+  region = Region(start.railway, start.engine)
+  var queue = Heap.of([Candidate { loss: 0, route: [] }], is_better)
+  var seen = Set<(Train, List<Place>)>()
+  while queue.pop(is_better) is some(best) {
+    trial = start.then(best.route)
+    if trial.outcome is :delivered(_) { return best.route }
+    if seen.size == max_positions { return none }
+    if not seen.add((trial.train(), trial.railway.loose.keys())) { continue }
+
+    for order in trial.next_orders(clear => useful_distances(trial.train(), clear)) {
+      next = trial.then([order])
+      if next.least_loss(region) is some(loss) {
+        queue.push(Candidate { loss, route: next.route }, is_better)
+      }
+    }
   }
 
-  steps
+  none
+}
+
+data Candidate { loss: Int, route: List<Order> }
+
+// Of two that promise the same, the longer route has less left to find.
+fn is_better(a: Candidate, b: Candidate) -> Bool {
+  (a.loss, -a.route.size) < (b.loss, -b.route.size)
+}
+
+// It's worth running as far as the track is clear, or just far enough to deliver a wagon.
+fn useful_distances(train: Train, clear: Size) -> List<Int> {
+  var distances: List<Int> = [clear]
+  entrance = village_columns.end(train.heading.opposite())
+  for i, vehicle in train.vehicles {
+    if vehicle is :wagon(wagon) and wagon.destination == train.slope {
+      distances.push((entrance - (train.west_column + i)) * train.heading.step)
+    }
+  }
+
+  distances.filter(distance => 1 <= distance <= clear)
+}
+
+// The cost of the orders less the fare, for the best delivery that this trial might lead to.
+// Returns none if trains block them all.
+fn Trial.least_loss(self, region: Region) -> Int? {
+  spent = @route.size + penalty_for_dropping * @wagons_left_standing
+  if @outcome is :delivered(wagon) { return soles_per_order * spent - wagon.fare }
+
+  @jobs(region)
+    .filter(job => region.villages.has(job.wagon.destination))
+    .map(job => soles_per_order * (spent + job.order_count) - job.wagon.fare)
+    .min()
+}
+
+// A wagon, and about how many more orders it would take to deliver it on a clear line.
+data Job { wagon: Wagon, order_count: Int }
+
+fn Trial.jobs(self, region: Region) -> List<Job> {
+  var jobs = List<Job>()
+  train = @train()
+  for vehicle in train.vehicles {
+    :wagon(wagon) = vehicle else continue
+    jobs.push(Job { wagon, order_count: orders_to_reach(train, wagon.destination) + 1 })
+  }
+
+  for place, wagon in @railway.loose {
+    if not region.places.has(place) { continue }
+    origin = match place.track {
+      :main(slope) | :siding(slope) => slope
+      :dead_end(dead_end) => dead_end.below
+    }
+
+    // Besides the dead ends on the way, there's a collect, a last run and a drop.
+    haul = 2 * (Int(wagon.destination) - Int(origin)).abs() + 3
+    jobs.push(Job { wagon, order_count: orders_to_reach(train, origin) + haul })
+  }
+
+  jobs
+}
+
+// Each dead end on the way takes a switch, and a run out of it.
+fn orders_to_reach(train: Train, village: Slope) -> Int {
+  climb = Int(village) - Int(train.slope)
+  if climb == 0 {
+    return if train.dead_end() is none { 0 } else { 1 }
+  }
+
+  exit: Side = if (climb > 0) == (Int(train.slope) % 2 == 0) { :east } else { :west }
+  approach = if train.dead_end()?.side == exit { 0 } else if train.heading == exit { 1 } else { 2 }
+  approach + 2 * climb.abs()
+}
+
+// The orders that would do something next. `distances` chooses the runs, given how far the track is
+// clear. A second run in a row is left out, since one longer run would do as well.
+fn Trial.next_orders(self, distances: fn(Size) -> List<Int>) -> List<Order> {
+  var all = @standing_orders()
+  if @outcome is :ran(_, _) { return all }
+  for lane in @lanes_ahead() {
+    for distance in distances(@clear_distance(lane)) {
+      all.push(if lane is :main { :go(distance) } else { :siding(distance) })
+    }
+  }
+
+  all
 }
 
 // The orders other than runs that would do something here.
@@ -85,25 +212,21 @@ fn Trial.standing_orders(self) -> List<Order> {
 fn Trial.lanes_ahead(self) -> List<Lane> {
   train = @train()
   faces_points = match train.heading {
-    :west => train.columns().first > track.village_columns.last
-    :east => train.columns().last < track.village_columns.first
+    :west => train.columns().first > village_columns.last
+    :east => train.columns().last < village_columns.first
   }
 
   if faces_points { [:main, :siding] } else { [:main] }
 }
 
 // How far the train could run. Between a village's points it keeps to its lane, whatever it's told.
-fn Trial.clear_distance(self, wanted_lane: Lane) -> Int {
+fn Trial.clear_distance(self, wanted_lane: Lane) -> Size {
   train = @train()
   lane = if train.may_take(wanted_lane) { wanted_lane } else { train.lane }
-  var distance = 0
+  var distance: Size = 0
   while @railway.obstacle_at(train.place_beyond(train.heading, lane, distance + 1)) is none {
     distance += 1
   }
 
   distance
-}
-
-fn run(lane: Lane, distance: orders.Distance) -> Order {
-  if lane is :main { :go(distance) } else { :siding(distance) }
 }

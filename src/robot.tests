@@ -1,8 +1,16 @@
 import random
+import ./game { Game }
 import ./track { Slope }
 
 fn Railway.obey(edit self, engine: Engine, line: Str) {
   for order in orders.parse(line) { _ = @carry_out(engine, order) }
+}
+
+// Lets a robot drive for a round, with nobody else moving, and returns its orders.
+fn Railway.drive(edit self, engine: Engine) -> Text {
+  line = orders.to_line(choose_orders(self, engine))
+  @obey(engine, line)
+  line
 }
 
 fn delivers(take railway: Railway, engine: Engine, all: [Order]) -> Bool {
@@ -77,4 +85,41 @@ test "a robot goes on to a second delivery in the same round" {
   railway.add_wagon(:belen, :belen, 30)
   railway.obey(1, "go 3, reverse, siding, collect front, reverse, go 1, reverse")
   expect orders.to_line(choose_orders(railway, 1)) == "drop front, go 1, drop front"
+}
+
+test "a robot passes up a fare that a train blocks, and goes for one that it can reach" {
+  var railway = Railway()
+  railway.add_train(1, :belen, :chicla, 20)
+  railway.add_train(2, :dorada, :arani, 40)
+  railway.add_wagon(:chicla, :espinar, 30)
+  railway.obey(1, "go 2")
+  for _ in 0..4 { _ = railway.drive(2) }
+  expect railway.deliveries.map(delivery => delivery.wagon.destination) == [Slope.espinar]
+}
+
+test "a robot that's too long for a dead end leaves a wagon behind" {
+  var railway = Railway()
+  railway.add_train(1, :belen, :arani, 20)
+  railway.obey(1, "go 3, reverse")
+  for _ in 0..2 {
+    railway.add_wagon(:belen, :arani, 20)
+    railway.obey(1, "siding, collect front, reverse, go 2, reverse")
+  }
+
+  expect railway.trains[1].vehicles.size == 4
+  for _ in 0..3 { _ = railway.drive(1) }
+  expect railway.earnings(1) > 0
+}
+
+test "in a whole game beside a person who waits, a robot never misses a delivery" {
+  set_time_limit(120s)
+  var game = Game(["ann", "robot-1"], u64(each(0..3)))
+  while not game.is_over() {
+    is_in_reach = can_deliver_in_three(game.railway, 2)
+    game.submit_for_robots()
+    game.submit("ann", [:wait, :wait, :wait])
+    expect game.play_round().any(move => move.outcome is :delivered(_)) == is_in_reach
+  }
+
+  expect game.leaders() == ["robot-1"]
 }
