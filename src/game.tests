@@ -179,3 +179,8 @@ test "a lone robot averages at least 180 soles" {
   set_time_limit(120s)
   expect average_earnings(1)[0] >= 180
 }
+
+test "three robots average at least 85 soles each" {
+  set_time_limit(120s)
+  expect average_earnings(3).all(average => average >= 85)
+}

@@ -13,17 +13,15 @@ const soles_per_order = 4
 const penalty_for_dropping = 3
 
 // Thinking holds up every other game, and uses the memory of the connection that ran the round. So
-// a search gives up once it has looked at this many positions.
-const max_positions = 800
+// a search gives up once it has looked at this many positions, which takes about a millisecond.
+const max_positions = 400
 
 pub fn choose_orders(take railway: Railway, engine: Engine) -> Plan {
   var trial = Trial { railway, engine }
   while trial.route.size < orders_per_round {
     orders_left = orders_per_round - trial.route.size
     start = Trial { railway: copy trial.railway, engine }
-    route = quickest_delivery(start, orders_left)
-      else route_to_fare(start)
-      else List.filled(orders_left, Order.wait)
+    route = quickest_delivery(start, orders_left) else route_to_fare(start) else give_way(start)
     trial = trial.then(route.first_items(orders_left))
   }
 
@@ -70,6 +68,7 @@ fn delivery_after(trial: Trial, count: Size) -> List<Order>? {
   }
 
   for order in trial.next_orders(clear => List.filled_by(clear, i => i + 1)) {
+    // allow(deep-input): `count` is less than the number of orders in a round.
     if delivery_after(trial.then([order]), count - 1) is some(route) { return route }
   }
 
@@ -84,21 +83,54 @@ fn deliverable_end(train: Train) -> End? {
   })
 }
 
-// The route to one delivery that best repays its orders, if other trains stay where they are. This
-// is an A* search. It queues routes and replays them, since a trial takes far more memory.
+// The route to one delivery that best repays its orders. If that's too hard to find, as when it
+// takes a lot of shunting, a hasty search settles for a worse one.
 fn route_to_fare(start: Trial) -> List<Order>? {
   region = Region(start.railway, start.engine)
+  for haste in [1, 3] {
+    route = search(
+      start,
+      distances_to_deliver,
+      trial => trial.least_loss(region, haste),
+      trial => trial.outcome is :delivered(_),
+    )
+    if route is not none { return route }
+  }
+
+  none
+}
+
+// With no fare in reach, a robot pulls into a village, where others can pass it. Failing that, it
+// backs away from any train that it touches. Then it waits.
+fn give_way(start: Trial) -> List<Order> {
+  route =
+    park(start, Trial.can_be_passed) else park(start, trial => not trial.touches_train()) else []
+  route + List.filled(orders_per_round, Order.wait)
+}
+
+fn park(start: Trial, is_good_place: fn(Trial) -> Bool) -> List<Order>? {
+  search(start, distances_to_park, trial => trial.effort(), is_good_place)
+}
+
+// An A* search for the route with the least loss, if other trains stay where they are. It queues
+// routes and replays them, since a trial takes far more memory.
+fn search(
+  start: Trial,
+  distances: fn(Train, Size) -> List<Int>,
+  least_loss: fn(Trial) -> Int?,
+  is_goal: fn(Trial) -> Bool,
+) -> List<Order>? {
   var queue = Heap.of([Candidate { loss: 0, route: [] }], is_better)
   var seen = Set<(Train, List<Place>)>()
   while queue.pop(is_better) is some(best) {
     trial = start.then(best.route)
-    if trial.outcome is :delivered(_) { return best.route }
+    if is_goal(trial) { return best.route }
     if seen.size == max_positions { return none }
     if not seen.add((trial.train(), trial.railway.loose.keys())) { continue }
 
-    for order in trial.next_orders(clear => useful_distances(trial.train(), clear)) {
+    for order in trial.next_orders(clear => distances(trial.train(), clear)) {
       next = trial.then([order])
-      if next.least_loss(region) is some(loss) {
+      if least_loss(next) is some(loss) {
         queue.push(Candidate { loss, route: next.route }, is_better)
       }
     }
@@ -115,7 +147,7 @@ fn is_better(a: Candidate, b: Candidate) -> Bool {
 }
 
 // It's worth running as far as the track is clear, or just far enough to deliver a wagon.
-fn useful_distances(train: Train, clear: Size) -> List<Int> {
+fn distances_to_deliver(train: Train, clear: Size) -> List<Int> {
   var distances: List<Int> = [clear]
   entrance = village_columns.end(train.heading.opposite())
   for i, vehicle in train.vehicles {
@@ -127,15 +159,39 @@ fn useful_distances(train: Train, clear: Size) -> List<Int> {
   distances.filter(distance => 1 <= distance <= clear)
 }
 
+// It's worth running as far as the track is clear, just into a village, or just clear of a train.
+fn distances_to_park(train: Train, clear: Size) -> List<Int> {
+  rear = train.heading.opposite()
+  into_village = (village_columns.end(rear) - train.columns().end(rear)) * train.heading.step
+  [clear, into_village, 1].filter(distance => 1 <= distance <= clear)
+}
+
+// Whether the train is all on one lane of a village, with no train touching it or on the other.
+fn Trial.can_be_passed(self) -> Bool {
+  train = @train()
+  is_in_village = Side.all.all(side => village_columns.has(train.columns().end(side)))
+  is_other_lane_free =
+    @railway.trains.all((_, other) => other.slope != train.slope or other.may_take(train.lane))
+  is_in_village and is_other_lane_free and not @touches_train()
+}
+
+fn Trial.touches_train(self) -> Bool {
+  train = @train()
+  Side.all.any(
+    side => @railway.obstacle_at(train.place_beyond(side, train.lane, 1)) is some(:train(_))
+  )
+}
+
+fn Trial.effort(self) -> Int { @route.size + penalty_for_dropping * @wagons_left_standing }
+
 // The cost of the orders less the fare, for the best delivery that this trial might lead to.
-// Returns none if trains block them all.
-fn Trial.least_loss(self, region: Region) -> Int? {
-  spent = @route.size + penalty_for_dropping * @wagons_left_standing
-  if @outcome is :delivered(wagon) { return soles_per_order * spent - wagon.fare }
+// Each order that's still to come counts `haste` times. Returns none if trains block every fare.
+fn Trial.least_loss(self, region: Region, haste: Int) -> Int? {
+  if @outcome is :delivered(wagon) { return soles_per_order * @effort() - wagon.fare }
 
   @jobs(region)
     .filter(job => region.villages.has(job.wagon.destination))
-    .map(job => soles_per_order * (spent + job.order_count) - job.wagon.fare)
+    .map(job => soles_per_order * (@effort() + haste * job.order_count) - job.wagon.fare)
     .min()
 }
 

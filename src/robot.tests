@@ -1,4 +1,5 @@
 import random
+import tasks
 import ./game { Game }
 import ./track { Slope }
 
@@ -34,16 +35,16 @@ fn can_deliver_in_three(railway: Railway, engine: Engine) -> Bool {
   })))
 }
 
-// A line after up to 150 random orders, so trains are of any length and wagons stand anywhere.
+// A line after some random orders, so trains are of any length and wagons stand anywhere.
 // Wagons are often bound for the village that they appear in, to make deliveries common.
-fn muddled_line(seed: u64) -> Railway {
+fn muddled_line(seed: u64, max_orders: Int) -> Railway {
   var rng = random.new(seed), railway = Railway()
   for i, slope in rng.sample(Slope.all, rng.between(1, 4)) {
     railway.add_train(i + 1, slope, Slope.all[rng.below(5)], 20)
   }
 
   all = every_order()
-  for _ in 0..rng.below(150) {
+  for _ in 0..rng.below(max_orders) {
     slope = Slope.all[rng.below(5)]
     if railway.is_siding_empty(slope) {
       destination = if rng.chance(0.5) { slope } else { Slope.all[rng.below(5)] }
@@ -59,7 +60,7 @@ fn muddled_line(seed: u64) -> Railway {
 
 test "if some three orders would deliver a wagon, a robot's do" (seed: u64) {
   set_time_limit(120s)
-  railway = muddled_line(seed)
+  railway = muddled_line(seed, max_orders: 150)
   for engine, _ in railway.trains {
     expect delivers(railway, engine, choose_orders(railway, engine))
       == can_deliver_in_three(railway, engine)
@@ -122,4 +123,59 @@ test "in a whole game beside a person who waits, a robot never misses a delivery
   }
 
   expect game.leaders() == ["robot-1"]
+}
+
+test "a robot whose every fare is blocked pulls into a village, and the other train gets by" {
+  var railway = Railway()
+  railway.add_train(1, :belen, :chicla, 20)
+  railway.add_train(2, :chicla, :arani, 30)
+  railway.obey(1, "go, switch, go 4")
+  railway.obey(2, "go")
+  expect railway.drive(2) == "reverse, go 1, wait"
+  expect railway.carry_out(1, :siding(6)) == :ran(6, none)
+  for _ in 0..3 { _ = railway.drive(2) }
+  expect railway.earnings(2) == 30
+}
+
+test "a robot that can't get to a village still backs away from a train that it touches" {
+  var railway = Railway()
+  railway.add_train(1, :belen, :chicla, 20)
+  railway.add_train(2, :chicla, :arani, 30)
+  railway.obey(1, "go, switch, go 3")
+  railway.obey(2, "go")
+
+  // This closes the way back to Belen's village.
+  railway.add_train(3, :belen, :chicla, 20)
+  railway.obey(3, "go 4")
+  expect railway.drive(1) == "reverse, go 3, wait"
+  expect railway.drive(1) == "wait, wait, wait"
+}
+
+test "two robots that meet nose to nose get past each other, wherever they meet" {
+  var railway = Railway()
+  railway.add_train(1, :belen, :dorada, 30)
+  railway.add_train(2, :chicla, :arani, 30)
+  railway.obey(2, "reverse, go, reverse")
+  railway.obey(1, "go, switch, go {each(1..=13)}")
+  railway.obey(2, "go")
+  for round in 0..8 {
+    engines: [Engine; 2] = if round % 2 == 0 { [1, 2] } else { [2, 1] }
+    plans = engines.map(engine => choose_orders(railway, engine))
+    for step in 0..3 {
+      for i, engine in engines { _ = railway.carry_out(engine, plans[i][step]) }
+    }
+  }
+
+  expect railway.deliveries.size == 2
+}
+
+test "however cluttered the line is, a robot thinks in a quarter of a connection's memory" (
+  seed: u64,
+) {
+  set_time_limit(120s)
+  railway = muddled_line(seed, max_orders: 3000)
+  for engine, _ in railway.trains {
+    limits = tasks.Limits { memory: 1 << 20 }
+    expect tasks.isolated(limits: limits, () => choose_orders(railway, engine).size) == 3
+  }
 }
