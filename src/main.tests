@@ -1108,6 +1108,8 @@ type Visitor = ann | bob | cat | dan | eve
 type Action =
   | join_andes
   | join_alps
+  | add_robot
+  | remove_robot
   | start
   | send_orders
   | orders_for_round_1
@@ -1122,6 +1124,8 @@ fn act(visitor: Visitor, action: Action) -> scenarios.Reply {
   line: Text = match action {
     :join_andes => "join andes"
     :join_alps => "join alps"
+    :add_robot => "add robot"
+    :remove_robot => "remove robot"
     :start => "start"
     :send_orders => "go, switch, drop front"
     :orders_for_round_1 => "round 1: go, switch, drop front"
@@ -1164,12 +1168,26 @@ test "whatever players do, each is answered, and every name is free afterward" (
 }
 
 // A plain model of who is in which game, and of whose turn it is, written from NOTES.md.
-data ModelSeat { player: Text, is_ready: Bool = false, misses: Int = 0 }
-data ModelGame { name: Text, seats: List<ModelSeat> = [], round: Int? = none }
+data ModelSeat { player: Text, is_robot: Bool = false, is_ready: Bool = false, misses: Int = 0 }
+
+data ModelGame {
+  name: Text,
+  seats: List<ModelSeat> = [],
+  round: Int? = none,
+  has_clock: Bool = true,
+}
 
 fn ModelGame.has(self, player: Str) -> Bool { @seats.any(seat => seat.player == player) }
 
 fn ModelGame.players(self) -> List<Text> { @seats.map(seat => seat.player) }
+
+fn ModelGame.people(self) -> List<ModelSeat> { @seats.filter(seat => not seat.is_robot) }
+
+fn ModelGame.robot_count(self) -> Int { @seats.count(seat => seat.is_robot) }
+
+fn ModelGame.may_be_started_by(self, player: Str) -> Bool {
+  @round is none and @people().first()?.player == player
+}
 
 fn ModelGame.make_ready(edit self, player: Str) {
   for edit seat in @seats {
@@ -1183,7 +1201,8 @@ fn ModelGame.end_round(edit self) {
   @seats = (@seats[1..] + @seats[..1])
     .map(seat => ModelSeat {
       player: seat.player,
-      misses: if seat.is_ready { 0 } else { seat.misses + 1 },
+      is_robot: seat.is_robot,
+      misses: if seat.is_ready or seat.is_robot { 0 } else { seat.misses + 1 },
     })
     .filter(seat => seat.misses < 3)
 }
@@ -1196,17 +1215,33 @@ fn ModelGame.follow(edit self, player: Str, action: Action, is_free: Bool) {
         and @seats.size < 4 {
       @seats.push(ModelSeat { player })
     }
-    :start => if @players().first() == player and @round is none and @seats.size >= 2 { @round = 1 }
+    :add_robot => if @may_be_started_by(player) and @seats.size < 4 {
+      @seats.push(ModelSeat { player: "robot-{@robot_count() + 1}", is_robot: true })
+    }
+    :remove_robot => if @may_be_started_by(player) {
+      newest = "robot-{@robot_count()}"
+      @seats.retain(seat => seat.player != newest)
+    }
+    :start => if @may_be_started_by(player) and @seats.size >= 2 {
+      @round = 1
+      @has_clock = @people().size >= 2
+    }
     :send_orders => if @round is not none { @make_ready(player) }
     :orders_for_round_1 => if @round == 1 { @make_ready(player) }
     :orders_for_round_2 => if @round == 2 { @make_ready(player) }
     :leave | :hang_up => @seats.retain(seat => seat.player != player)
-    :sit_out_round => @end_round()
+    :sit_out_round => if @has_clock { @end_round() }
     :map | :long_line => {}
   }
 
-  if @round is not none and @seats.size < 2 { self = ModelGame { name: @name } }
-  if @seats.all(seat => seat.is_ready) { @end_round() }
+  @close_if_deserted()
+  if @people().all(seat => seat.is_ready) { @end_round() }
+}
+
+fn ModelGame.close_if_deserted(edit self) {
+  if @people().is_empty() or (@round is not none and @seats.size < 2) {
+    self = ModelGame { name: @name }
+  }
 }
 
 fn expect_agreement(model: [ModelGame]) {
@@ -1218,8 +1253,9 @@ fn expect_agreement(model: [ModelGame]) {
 
   for visitor in Visitor.all {
     expected: Text = match model.first_where(game => game.has(visitor.name)) {
-      some(game) if game.round is some(round) =>
-        "Round {round} of 24: {game.players().join(", then ")}."
+      some(game)
+        if game.round is some(round) => "Round {round} of 24: {game.players().join(", then ")}. "
+          + if game.has_clock { "Orders are due in" } else { "Take your time." }
       some(_) => "The game hasn't started."
       none => "You aren't in a game."
     }
@@ -1231,21 +1267,50 @@ fn expect_agreement(model: [ModelGame]) {
 // In so few steps, no game reaches its last round, and only `sit_out_round` uses up a round's time.
 type Steps = List<(Visitor, Action)> where it.size <= 20
 
+fn expect_model_to_follow(take model: List<ModelGame>, steps: [(Visitor, Action)]) {
+  // At the end, everyone tries to get into one game.
+  for (visitor, action) in steps + Visitor.all.map(each => (each, Action.join_alps)) {
+    _ = act(visitor, action)
+    _ = receive("eve")
+    is_free = not model.any(game => game.has(visitor.name))
+    for edit game in model { game.follow(visitor.name, action, is_free) }
+    expect_agreement(model)
+  }
+}
+
 test "the lobby agrees with a plain model" (steps: Steps) with scenarios {
   set_time_limit(120s)
   with_server(() => {
     start_game("andes", ["cat", "ann", "bob"])
     for player in ["dan", "eve"] { sign_in(player) }
     seats = ["cat", "ann", "bob"].map(player => ModelSeat { player })
-    var model = [ModelGame { name: "alps" }, ModelGame { name: "andes", seats, round: 1 }]
+    model: List<ModelGame> = [
+      ModelGame { name: "alps" },
+      ModelGame { name: "andes", seats, round: 1 },
+    ]
+    expect_model_to_follow(model, steps)
+  })
+}
 
-    // At the end, everyone tries to get into one game.
-    for (visitor, action) in steps + Visitor.all.map(each => (each, Action.join_alps)) {
-      _ = act(visitor, action)
-      _ = receive("eve")
-      is_free = not model.any(game => game.has(visitor.name))
-      for edit game in model { game.follow(visitor.name, action, is_free) }
-      expect_agreement(model)
-    }
+// Random steps seldom get as far as starting a game with robots, so here some are under way.
+test "the lobby agrees with that model when robots play" (steps: Steps, is_dan_playing: Bool)
+    with scenarios {
+  set_time_limit(120s)
+  var opening: List<(Visitor, Action)> = [
+    (:ann, :join_andes),
+    (:ann, :add_robot),
+    (:bob, :join_andes),
+    (:ann, :add_robot),
+    (:ann, :start),
+    (:dan, :join_alps),
+    (:dan, :add_robot),
+  ]
+  if is_dan_playing { opening.push((:dan, :start)) }
+  with_server(() => {
+    for visitor in Visitor.all { sign_in(visitor.name) }
+    expect_model_to_follow(
+      [ModelGame { name: "alps" }, ModelGame { name: "andes" }],
+      opening + steps,
+    )
   })
 }
