@@ -68,6 +68,7 @@ pub fn Game.new(players: [Text], seed: u64) -> Game {
   claim result.round == 1 and result.seats.map(seat => seat.player) == players
   claim every seat in result.seats { not seat.has_plan() and seat.missed_rounds == 0 }
   claim is_stocked(result.railway)
+  claim result.has_clock == (players.count(player => not is_robot(player)) >= 2)
 
   var railway = Railway(), seats = List<Seat>()
   for i, player in players {
@@ -130,9 +131,30 @@ pub fn Game.submit(edit self, player: Str, plan: Plan) {
 
 // A robot is given the line and not the game, so it can't see anyone's plan, or the wagons to come.
 pub fn Game.submit_for_robots(edit self) {
+  // A robot does nothing but give three orders, which then run as a person's do.
+  claim only_readies_robots(old self, self)
+  claim before robot.choose_orders(railway, _) { identical(railway, old @railway) }
+
   for edit seat in @seats {
     if is_robot(seat.player) { seat.plan = robot.choose_orders(@railway, seat.engine) }
   }
+}
+
+// Whether each robot now has orders, and nothing else has changed.
+pub spec fn only_readies_robots(before: Game, after: Game) -> Bool {
+  identical(
+    (after.railway, after.round, after.has_clock, after.rng),
+    (before.railway, before.round, before.has_clock, before.rng),
+  )
+    and after.seats.size == before.seats.size
+    and every i, seat in before.seats {
+      after.seats.get(i) is some(later)
+        and if is_robot(seat.player) {
+          later.has_plan() and later == Seat { ..seat, plan: later.plan }
+        } else {
+          later == seat
+        }
+    }
 }
 
 // The player gives up their engine, their orders and their chance to win.

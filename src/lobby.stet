@@ -5,7 +5,10 @@ part secrecy
 import shared_state { SharedState, Table, Tx, Visitor }
 import tasks
 import ./commands { Command, Refusal, Round }
-import ./game { Game, Seat, is_robot, max_missed_rounds, max_players, min_players, robot_names }
+import ./game {
+  Game, Seat, is_robot, max_missed_rounds, max_players, min_players, only_readies_robots,
+  robot_names,
+}
 import ./orders { Plan }
 import ./railway { Railway }
 import ./report
@@ -35,8 +38,21 @@ pub type Lobby {
   deadlines: Table<Text, MonotonicTime> = Table(),  // for this round of each game with a clock
 }
   claim every name: Text { not (@gatherings.has(name) and @games.has(name)) }
+  claim every name: Text { not (@visits.has(name) and is_robot(name)) }
+  claim every name: Text {
+    if @gatherings.get(name) is some(players) { first_person(players) is not none }
+  }
+  claim every name: Text {
+    if @deadlines.has(name) { @games.get(name)?.has_clock == true }
+  }
   claim every method except [open_round] {
     every name: Text { keeps_deadline(old self, name, self) }
+  }
+  claim every method {
+    every name: Text { keeps_clock(old self, name, self) }
+  }
+  claim every method except [open_round] {
+    every name: Text { keeps_robots_orders(old self, name, self) }
   }
   claim every method except [unseat] {
     every name: Text {
@@ -44,20 +60,50 @@ pub type Lobby {
     }
   }
 
-// Each round gets a deadline as it opens, and nothing moves that until the round has run.
+// If there's a clock, each round gets a deadline as it opens, and nothing moves that until the
+// round has run.
 pub spec fn keeps_deadline(before: Lobby, name: Str, after: Lobby) -> Bool {
   game = after.games.get(name) else return true
   if before.games.get(name) is some(earlier) and game.round <= earlier.round {
     after.deadlines.get(name) == before.deadlines.get(name)
   } else {
-    after.deadlines.has(name)
+    after.deadlines.has(name) == game.has_clock
   }
 }
 
-// Whether a game is waiting although it's over, or has everyone's orders.
+// A game has a clock to the end if it started with two or more people, and otherwise never does.
+pub spec fn keeps_clock(before: Lobby, name: Str, after: Lobby) -> Bool {
+  game = after.games.get(name) else return true
+  if before.games.get(name) is some(earlier) { return game.has_clock == earlier.has_clock }
+  players = before.gatherings.get(name) else return false
+  game.has_clock == (players.count(player => not is_robot(player)) >= 2)
+}
+
+// Once a round has opened, nothing changes a robot's orders for it.
+pub spec fn keeps_robots_orders(before: Lobby, name: Str, after: Lobby) -> Bool {
+  game = after.games.get(name) else return true
+  earlier = before.games.get(name) else return true
+  game.round > earlier.round or has_same_robots(earlier, game)
+}
+
+pub spec fn has_same_robots(earlier: Game, game: Game) -> Bool {
+  every seat in game.seats {
+    if is_robot(seat.player) { earlier.seats.has(seat) }
+  }
+}
+
+// Whether a game is waiting although it's over, or has no person whose orders it still needs. One
+// that's waiting for a robot is stalled too.
 pub spec fn is_stalled(lobby: Lobby, name: Str) -> Bool {
   game = lobby.games.get(name) else return false
-  game.round > 24 or game.seats.size < 2 or game.seats.all(seat => seat.has_plan())
+  game.round > 24
+    or game.seats.size < 2
+    or game.seats.all(seat => is_robot(seat.player) or seat.has_plan())
+    or game.seats.any(seat => is_robot(seat.player) and not seat.has_plan())
+}
+
+pub spec fn first_person(players: [Text]) -> Text? {
+  players.get(try players.find_where(player => not is_robot(player)))
 }
 
 // Whether a player has cut nobody else off, and has left them half an outbox for a game's reports.
@@ -74,8 +120,8 @@ pub spec fn crowds_out_nobody(before: Lobby, player: Str, after: Lobby) -> Bool 
 // Whether every game that someone else could start is still waiting, and is still theirs to start.
 pub spec fn displaces_no_starter(before: Lobby, player: Str, after: Lobby) -> Bool {
   every name: Text {
-    if before.gatherings.get(name) is some([starter, ..]) and starter != player {
-      after.gatherings.get(name) is some([first, ..]) and first == starter
+    if before.gatherings.get(name) is some(players) and first_person(players) != player {
+      after.gatherings.get(name) is some(later) and first_person(later) == first_person(players)
     }
   }
 }
@@ -192,6 +238,11 @@ pub fn Lobby.obey(edit self, edit tx: Tx, player: Str, command: Command) {
     every seat in game.seats { seat.has_plan() }
   }
 
+  // Whatever I type, a round that it runs has the orders that the robots had already chosen.
+  claim before Game.play_round(game) {
+    game_of(old self, player) is some(earlier) and has_same_robots(earlier, game)
+  }
+
   // `only_stores` leaves out the orders that complete a round. Those run as they were sent too.
   claim before Game.play_round(game) {
     if command is :submit(plan, _) {
@@ -232,13 +283,14 @@ pub spec fn refusal_due(lobby: Lobby, player: Str, command: Command) -> Refusal?
     (_, none) => :not_in_game
     (:start, some(name)) => match lobby.gatherings.get(name) {
       some(players) if players.size < 2 => :too_few_players
-      some(players) if starter_of(players) != player => :only_starter(starter_of(players))
+      some(players) if first_person(players) is some(first) and first != player =>
+        :only_starter(first)
       some(_) => none
       none => :already_started
     }
     (:add_robot | :remove_robot, some(name)) => match lobby.gatherings.get(name) {
-      some(players) if starter_of(players) != player =>
-        :only_starter_seats_robots(starter_of(players))
+      some(players) if first_person(players) is some(first) and first != player =>
+        :only_starter_seats_robots(first)
       some(players) if command is :add_robot => if players.size == 4 { :game_full } else { none }
       some(players) => if players.any(is_robot) { none } else { :no_robot }
       none => :already_started
@@ -276,6 +328,8 @@ fn people_among(players: [Text]) -> List<Text> { players.filter(player => not is
 
 // The person who has been in a gathering longest.
 fn starter_of(players: [Text]) -> Text {
+  claim first_person(players) == result
+
   players.first_where(player => not is_robot(player)) else panic("a gathering has a person")
 }
 
@@ -294,15 +348,18 @@ fn Lobby.list_gatherings(self) -> Text {
 fn Lobby.join(edit self, edit tx: Tx, player: Str, name: Str) {
   if @visits.at(player).game_name is not none { fail Refusal.already_in_game }
   if @games.has(name) { fail Refusal.already_started }
+  if @is_full(name) { fail Refusal.game_full }
 
   news = @admit(player, name)
   @visits.at_to_edit(player).game_name = name
   @tell_gathering(edit tx, name, player, news)
 }
 
+fn Lobby.is_full(self, name: Str) -> Bool { @gatherings.get(name)?.size == max_players }
+
 // Adds a person or a robot to a gathering, and returns the notice of that.
 fn Lobby.admit(edit self, player: Str, name: Str) -> Text {
-  if @gatherings.get(name)?.size == max_players { fail Refusal.game_full }
+  proved require not @games.has(name), @gatherings.has(name) or not is_robot(player)
 
   edit players = @gatherings.get_or_insert(name, [])
   players.push(player)
@@ -325,8 +382,9 @@ fn Lobby.gathering_led_by(self, player: Str) -> Text {
 
 fn Lobby.add_robot(edit self, edit tx: Tx, player: Str) {
   name = @gathering_led_by(player)
-  robot = robot_names.get(@gatherings.at(name).count(is_robot)) else fail Refusal.game_full
-  news = @admit(robot, name)
+  if @is_full(name) { fail Refusal.game_full }
+
+  news = @admit(robot_names[@gatherings.at(name).count(is_robot)], name)
   @tell_gathering(edit tx, name, player, news)
 }
 
@@ -349,9 +407,13 @@ fn Lobby.start(edit self, edit tx: Tx, player: Str) {
 }
 
 fn Lobby.open_round(edit self, edit tx: Tx, name: Str) {
-  claim any Clock.monotonic returned now { @deadlines.get(name) == now + @round_time }
-  claim @deadlines.has(name)
-  claim identical(@games, old @games) and spares_other_games(old self, name, self)
+  claim @games.has(name) and spares_other_games(old self, name, self)
+  claim if @games.at(name).has_clock {
+    any Clock.monotonic returned now { @deadlines.get(name) == now + @round_time }
+  }
+
+  claim @deadlines.has(name) == @games.at(name).has_clock
+  claim only_readies_robots((old @games).at(name), @games.at(name))
 
   @games.at_to_edit(name).submit_for_robots()
   if @games.at(name).has_clock { @deadlines.put(name, Clock.monotonic() + @round_time) }
@@ -395,6 +457,7 @@ fn Lobby.play_round(edit self, edit tx: Tx, name: Str) {
   @tell_all(edit tx, name, "\nRound {round} ran:\n{report.moves(moves)}")
   for player in @games.at(name).absent_players() {
     invariant @games.get(name)?.round == round + 1
+    invariant @games.get(name)?.has_clock == played.has_clock
     invariant if round == 24 { identical(@games.at(name), ran) }
     invariant every seat in @games.at(name).seats { not seat.has_plan() }
     invariant spares_other_games(old self, name, self)
@@ -403,7 +466,8 @@ fn Lobby.play_round(edit self, edit tx: Tx, name: Str) {
     @unseat(edit tx, player, name)
   }
 
-  prove @games.at(name).is_over() or not @games.at(name).seats[0].has_plan()
+  prove @games.at(name).is_over()
+    or any seat in @games.at(name).seats { not is_robot(seat.player) and not seat.has_plan() }
   if @games.at(name).is_over() { @finish(edit tx, name) } else { @open_round(edit tx, name) }
 }
 
@@ -490,6 +554,7 @@ fn Lobby.withdraw(edit self, edit tx: Tx, player: Str, name: Str) {
 
 fn Lobby.unseat(edit self, edit tx: Tx, player: Str, name: Str) {
   claim @games.has(name) and @games.get(name)?.round == (old @games).get(name)?.round
+  claim @games.at(name).has_clock == (old @games).at(name).has_clock
   claim every seat in @games.at(name).seats { (old @games).at(name).seats.has(seat) }
   claim spares_other_games(old self, name, self)
 
@@ -500,8 +565,10 @@ fn Lobby.unseat(edit self, edit tx: Tx, player: Str, name: Str) {
 
 // If only robots are left, there's nobody to tell, so the game ends with no result.
 fn Lobby.finish(edit self, edit tx: Tx, name: Str) {
-  // Nobody is declared the winner of a game that still has rounds to play, and players for them.
-  proved require @games.get(name) is some(ended) and (ended.round > 24 or ended.seats.size < 2)
+  // Nobody is declared the winner of a game that still has rounds to play, and players for them
+  // who include a person.
+  proved require @games.get(name) is some(ended)
+    and (ended.round > 24 or ended.seats.size < 2 or ended.seats.all(seat => is_robot(seat.player)))
 
   claim any Game.leaders(ended) returned winners {
     identical(ended, (old @games).at(name)) and names_best_of(ended.seats, ended.railway, winners)

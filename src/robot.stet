@@ -16,7 +16,7 @@ const penalty_for_dropping = 3
 // a search gives up once it has looked at this many positions, which takes about a millisecond.
 const max_positions = 400
 
-pub fn choose_orders(take railway: Railway, engine: Engine) -> Plan {
+pub fn choose_orders(take railway: Railway, engine: Engine) -> Plan uses nothing {
   var trial = Trial { railway, engine }
   while trial.route.size < orders_per_round {
     orders_left = orders_per_round - trial.route.size

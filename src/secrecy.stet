@@ -61,10 +61,14 @@ pub spec fn reveals_only_readiness(before: Lobby, player: Str, after: Lobby) -> 
   }
 }
 
-// A game's players hear of each one's first orders in a round, and nobody hears of replacements.
+// A game's people hear of each one's first orders in a round, and nobody hears of replacements.
 spec fn audience(lobby: Lobby, player: Str) -> [Text] {
   game = game_of(lobby, player) else return []
-  if game.seat_of(player).has_plan() { [] } else { game.seats.map(seat => seat.player) }
+  if game.seat_of(player).has_plan() {
+    []
+  } else {
+    game.seats.map(seat => seat.player).filter(each => not is_robot(each))
+  }
 }
 
 // Until then, the orders go into the player's seat, and leave no trace in any other game or list.
