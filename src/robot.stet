@@ -175,11 +175,16 @@ fn Trial.can_be_passed(self) -> Bool {
   is_in_village and is_other_lane_free and not @touches_train()
 }
 
+// At a village's points, the other train may be on either lane.
 fn Trial.touches_train(self) -> Bool {
   train = @train()
-  Side.all.any(
-    side => @railway.obstacle_at(train.place_beyond(side, train.lane, 1)) is some(:train(_))
-  )
+  for lane in Lane.all.filter(lane => train.may_take(lane)) {
+    for side in Side.all {
+      if @railway.obstacle_at(train.place_beyond(side, lane, 1)) is some(:train(_)) { return true }
+    }
+  }
+
+  false
 }
 
 fn Trial.effort(self) -> Int { @route.size + penalty_for_dropping * @wagons_left_standing }

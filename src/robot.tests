@@ -179,3 +179,12 @@ test "however cluttered the line is, a robot thinks in a quarter of a connection
     expect tasks.isolated(limits: limits, () => choose_orders(railway, engine).size) == 3
   }
 }
+
+test "at the points, a robot notices a train on either lane, whichever it took last" {
+  var railway = Railway()
+  railway.add_train(1, :belen, :chicla, 20)
+  railway.add_train(2, :chicla, :arani, 30)
+  railway.obey(2, "go 1")
+  railway.obey(1, "go, switch, {each("go 5", "siding 5")}")
+  expect Trial { railway, engine: 1 }.touches_train()
+}
