@@ -987,6 +987,16 @@ test "no round waits for a robot, and a game ends when its last person is put ou
   })
 }
 
+test "a round with robots runs when the last person that it needs hangs up" with scenarios {
+  with_server(() => {
+    start_game("andes", ["ann", "bob"], robot_count: 2)
+    _ = send("ann", "wait, wait, wait")
+    close("bob")
+    expect receive("ann").contains("Round 2 of 24: robot-1, then robot-2, then ann.")
+    expect send("ann", "wait, wait, wait").contains("Round 2 ran")
+  })
+}
+
 test "a game goes on while a person and a robot remain, and ends with that person" with scenarios {
   robot_count = each(1, 2)
   with_server(() => {
