@@ -29,8 +29,9 @@ None.
 - Before the start, `add robot` seats robot-1, then robot-2, then robot-3, and `remove robot` takes out the one added last. Each is announced as a person's join or leave is.
 - Those two commands are refused for the first of these that applies: being in no game, a game that has started, not being the starter, and a full game or one with no robot.
 - A robot counts toward the least of two players and the most of four. It gets its engine, moves first, is paid and wins as a person does. It's never the starter, announced as ready or put out.
-- A robot chooses its orders as the round opens, from the board and the round's number alone. It keeps them even if someone then leaves.
-- If some three orders would deliver a wagon with nobody else moving, a robot's orders would too. Otherwise it works toward a fare, and if trains block every fare, it tries to clear the jam.
+- A robot chooses its orders as the round opens, from the board alone. It keeps them even if someone then leaves.
+- If some three orders would deliver a wagon with nobody else moving, a robot's orders would too. Otherwise it works toward a fare, which it picks by its pay and the orders that it takes.
+- If trains block every fare, or a robot's search is too short to find the way to one, it pulls into a village where it can be passed, and waits there. If it can't, it backs away from any train that it touches. It may leave a wagon standing to do either.
 - Beside one person who joined first and only waits, over a hundred games, a lone robot averages at least 180 soles, and three robots at least 85 each.
 - With a hundred games of one person and three robots being played at once, every reply comes within two seconds.
 - A game that starts with one person has no deadlines and no missed rounds, and its headings end "Take your time." One that starts with two or more people keeps its clock, whoever leaves.

@@ -1,17 +1,17 @@
 # Switchback Railway
 
-A programming game for two to four players, on a zigzag mountain line. Each round, everyone secretly sends three orders for their train. The server interleaves them, halts trains that conflict, and pays for wagons that reach their villages. Whoever has earned the most after 24 rounds wins.
+A programming game for two to four players, on a zigzag mountain line. Robots can take seats, so one person can play alone. Each round, everyone secretly sends three orders for their train. The server interleaves them, halts trains that conflict, and pays for wagons that reach their villages. Whoever has earned the most after 24 rounds wins.
 
 ## Running it
 
     stet build
     tmp/main --listen 127.0.0.1:9000
 
-Players connect with any line-by-line client, such as `nc 127.0.0.1 9000`. They have two minutes for each round's orders, which `--round-time 45s` changes. Games are kept only in memory, and there are no passwords.
+Players connect with any line-by-line client, such as `nc 127.0.0.1 9000`. They have two minutes for each round's orders, which `--round-time 45s` changes. A game that starts with just one person has no clock. Games are kept only in memory, and there are no passwords.
 
 ## Playing
 
-Type your name, and then `join andes`, or any other name for a game. Once a friend has joined it too, type `start`. Anyone may join, but only the player who has been in the game longest can start it. If they go quiet, leave and open another. `help` has all the commands.
+Type your name, and then `join andes`, or any other name for a game. Once a friend has joined it too, or you've typed `add robot`, type `start`. Anyone may join, but only the person who has been in the game longest can start it. If they go quiet, leave and open another. `help` has all the commands.
 
 ```
           1   2   3   4   5   6   7   8   9  10  11  12  13  14  15  16  17
@@ -41,9 +41,24 @@ Train 1 can send `go, switch, go 6`. It runs into the dead end, sets the points 
 | `drop front`, `drop rear` | Uncouples the wagon at that end. In its own village it's paid for, and anywhere else it blocks the track until someone collects it |
 | `wait` | Does nothing |
 
-Everyone's first order runs, then everyone's second, and then everyone's third. The first move passes to the next player each round. A train halts just short of whatever is in its way, and then goes on to its next order. If you send no orders for three rounds in a row, you're out and can't win, but nobody is put out once the last round has run.
+Everyone's first order runs, then everyone's second, and then everyone's third. The first move passes to the next player each round. A train halts just short of whatever is in its way, and then goes on to its next order. In a game with a clock, if you send no orders for three rounds in a row, you're out and can't win, but nobody is put out once the last round has run.
 
 You can replace your orders until the round runs. The server can't tell which round bare orders were meant for, so a correction that just misses its round runs in the next, from wherever your train then is. To rule that out, name the round, as in `round 5: go, switch, go 6`. Those orders are refused unless round 5 is the one that's open.
+
+## Robots
+
+Before the start, whoever can start the game may type `add robot`, which seats robot-1, then robot-2, then robot-3. `remove robot` takes out the one added last. A robot plays by the same rules as you, and can win. It chooses its orders from the board as each round opens, so no round waits for it, and it never sees yours. A game ends with no result when its last person goes.
+
+If some three orders would deliver a wagon, a robot gives such orders. Otherwise it heads for the fare that best repays the trip, as if other trains will stand still. If they block every fare, it pulls into a village to let them by.
+
+These are its average earnings in soles, beside one person who joined first and only waits:
+
+| | Over the tests' 100 games | Over 10,000 games | Required |
+|-|-|-|-|
+| A lone robot | 222 | 221 | 180 |
+| Three robots | 104, 115 and 98 | 104, 110 and 101 | 85 each |
+
+With a hundred games of three robots being played at once, the slowest reply took about 0.1 seconds. To keep it so, a robot's search is limited, and can miss a fare that takes a lot of shunting. Robots can also keep getting in each other's way: about 2 in 100 of those three-robot games had ten rounds in a row with no delivery.
 
 ## What's proved, and what's tested
 
@@ -62,21 +77,29 @@ The lengths of the slopes and dead ends are only tested. So are the lane and the
 - Each player has a train of their own. A round runs everyone's latest orders on their own trains, once each and interleaved, with three waits for a player who sent none. Then the first move passes on.
 - A round that a player sent orders for sets their count of missed rounds back to 0, and any other adds one.
 - At the start, and as each round but the last ends, at least four wagons are loose or no siding is empty. That's before absent players are put out, which can empty a siding.
-- The result comes only after 24 rounds, or once fewer than two players remain. The winners are those remaining players who have earned the most.
+- A game ends only after 24 rounds, or once fewer than two players remain, or only robots do. The winners are those remaining players who have earned the most.
 - If you're in the game when round 24 runs, and nobody in it has earned more, you win or tie. That you're sent the final board and the result is only tested.
 - No orders can make a round run for ever.
 
 Where trains start, where new wagons are bound, and their fares are only tested.
 
 **Of time and commands,** it's proved that:
-- Each round has a deadline, and nothing that a player does moves it. When the timer finds that it has passed, the round runs.
-- A round never waits once it has every remaining player's orders, and no command or disconnection runs it sooner.
+- A game has a clock to the end if it started with two or more people, and otherwise has no deadlines at all.
+- With a clock, each round has a deadline, and nothing that a player does moves it. When the timer finds that it has passed, the round runs.
+- A round never waits once it has every remaining person's orders, and no command or disconnection runs it sooner.
 - A well-formed command is refused exactly when it doesn't apply, as when a game is full or hasn't started, someone else is its starter, or orders name a round that isn't open. That changes no game and nobody's seat or orders, and nobody else hears of it.
 - Orders that name a round are kept only while that round is open, and no orders outlast their round. Reading the round's number from the line is only tested.
-- Once a game is yours to start, nobody else can start it or take it over. That it passes to whoever joined next is only tested.
+- Once a game is yours to start, nobody else can start it or take it over. That it passes to the person who joined next is only tested.
 - Someone who isn't in a running game can't get you cut off by filling your 64 KB of waiting messages, whatever they type short of `start`, or by disconnecting.
 
 The round's length, and that the timer looks each second, are only tested. So is who is in which game, including that a player is put out after three missed rounds or on disconnecting. A plain model checks that on random visits. That stopping the server decides no game is only tested too. That a running game's reports fit in those 64 KB isn't proved.
+
+**Of robots,** it's proved that:
+- A robot has its orders in from the moment that a round opens. Nothing that anyone then types changes them, and those are the orders that run.
+- It chooses them from the line alone. Choosing changes nothing else, and its orders run as anyone's do, so all that's proved on the line holds for robots too.
+- No game is left with only robots, before or after the start. A robot is never the starter, and no person has a robot's name.
+
+How a robot drives is only tested: that it never misses a delivery within three orders, against a search of every order on random lines, and its routes, its giving way, its averages, and the time and memory that it takes. So are which robot is added or removed, and that none is announced as ready or put out.
 
 **Of secrecy,** it's proved that:
 - Until the round runs, sending orders tells the others only that you're ready, and replacing them tells them nothing.
@@ -91,4 +114,4 @@ The proofs are about calls that don't panic. That a player is in the game that t
 
 ## The code
 
-From the bottom up, in src/: `track` is the layout, `train` and `railway` are the rules, `orders` and `commands` read what's typed, and `game` plays rounds. `chart` and `report` describe a game, `lobby` is the shared state, `secrecy` states what it may reveal, and `talk` handles a connection. test/run.stet plays a hundred games at once on the built server.
+From the bottom up, in src/: `track` is the layout, `train` and `railway` are the rules, `orders` and `commands` read what's typed, `robot` chooses orders with help from `region`, and `game` plays rounds. `chart` and `report` describe a game, `lobby` is the shared state, `secrecy` states what it may reveal, and `talk` handles a connection. test/run.stet plays a hundred games at once on the built server, and test/robots.stet times a hundred with robots.
