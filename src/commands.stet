@@ -5,6 +5,9 @@ import ./orders { Order, Plan }
 
 pub type Round = Int where 1 <= it <= round_count
 
+// Others see a remark, so it can't hold anything that could begin a line or redraw their screen.
+pub type Remark = Text where not it.is_empty() and not it.has_controls()
+
 pub type Command =
   | help
   | games
@@ -15,6 +18,7 @@ pub type Command =
   | map
   | submit(Plan, Round?)  // With no round, the orders are for whichever is open.
   | rehearse(List<Order>)
+  | say(Remark)
   | leave
 
 pub const help: Str = embed "help.txt"
@@ -35,6 +39,8 @@ pub type Refusal =
   | wrong_order_count
   | bad_round
   | wrong_round(Round, Int)  // the one that was named, and the one that's open
+  | nothing_to_say
+  | not_plain_text
 
 pub fn Refusal.message(self) -> Text {
   match self {
@@ -54,10 +60,14 @@ pub fn Refusal.message(self) -> Text {
       "Send exactly three orders, with commas between, as in: go 3, reverse, wait"
     :bad_round => "A round is 1 to 24, as in: round 5: go, switch, go 6"
     :wrong_round(named, open) => "Those orders are for round {named}, but this is round {open}."
+    :nothing_to_say => "Say what? As in: say I'll back out"
+    :not_plain_text => "You can only say plain text."
   }
 }
 
-pub fn parse(line: Str) -> Command {
+// Case is ignored, except in the text of a remark.
+pub fn parse(typed: Str) -> Command {
+  line = typed.lower_ascii()
   match line.words().list() {
     ["help"] => :help
     ["games"] => :games
@@ -68,9 +78,15 @@ pub fn parse(line: Str) -> Command {
     ["start"] => :start
     ["map"] => :map
     ["try", ..] => :rehearse(orders.parse(line.trim_start().trim_prefix("try")))
+    ["say", ..] => :say(parse_remark(typed.trim_start()["say".size..].trim()))
     ["leave"] => :leave
     else => parse_submission(line)
   }
+}
+
+fn parse_remark(text: Str) -> Remark {
+  if text.is_empty() { fail Refusal.nothing_to_say }
+  Remark.of(text) else fail Refusal.not_plain_text
 }
 
 // Reads "go, switch, go 6" or "round 5: go, switch, go 6".

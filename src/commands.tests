@@ -23,3 +23,24 @@ expect parse("round 1: round 2: go, go, go") fails orders.UnknownOrder { positio
 // These begin with some other word.
 expect parse("round1: go, go, go") fails orders.UnknownOrder { position: 1 }
 expect parse("go, go, go: round 1") fails orders.UnknownOrder { position: 3 }
+
+expect parse("Say\tI'll  back OUT, José. ") == :say("I'll  back OUT, José.")
+expect parse(" say say") == :say("say")
+expect parse("say \t\r ") fails Refusal.nothing_to_say
+expect parse("say, go, go") fails orders.UnknownOrder { position: 1 }
+
+test "a remark may hold any character but a control character" {
+  for code in 0..0x3000 {
+    text = "a{Char.of(u32(code)) else panic("these are all characters")}b"
+    if code is 0..=0x1f | 0x7f..=0x9f {
+      expect parse("say {text}") fails Refusal.not_plain_text
+    } else {
+      expect parse("say {text}") is :say(remark) and remark == text
+    }
+  }
+}
+
+test "every other command still ignores case" {
+  line = each("help", "join andes", "add robot", "try go, drop front", "round 2: go, wait, switch")
+  expect parse(line.upper_ascii()) == parse(line)
+}

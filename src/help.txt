@@ -11,6 +11,7 @@ Commands
                   the same, but only if it's round N, as in: round 5: go, switch, go 6
   try A, B, ...   see what orders would do if nobody else moved
   map             show the line again
+  say TEXT        talk to the people in your game, as in: say I'll back out
   leave, quit     give up the game, or disconnect
 
 Orders

@@ -185,14 +185,15 @@ fn Lobby.tell_all(edit self, edit tx: Tx, name: Str, message: Str) {
   }
 }
 
-// Tells a gathering that `mover`, or a robot at their command, has come or gone. That can happen
-// faster than others read, so this skips those who are far behind, who would otherwise be cut off.
-fn Lobby.tell_gathering(edit self, edit tx: Tx, name: Str, mover: Str, news: Str) {
-  claim crowds_out_nobody(old self, mover, self)
+// Tells a game's people news that `sender` can make as often as they like: a remark, or who has
+// come or gone before the start. That can be faster than others read, so this skips those who are
+// far behind, who would otherwise be cut off.
+fn Lobby.announce(edit self, edit tx: Tx, name: Str, sender: Str, news: Str) {
+  claim crowds_out_nobody(old self, sender, self)
 
   for player in @people_in(name) {
     has_room = @visits.at(player).outbox.text.size + news.size < max_outbox_size / 2
-    if has_room or player == mover { @tell(edit tx, player, news) }
+    if has_room or player == sender { @tell(edit tx, player, news) }
   }
 }
 
@@ -264,6 +265,7 @@ pub fn Lobby.obey(edit self, edit tx: Tx, player: Str, command: Command) {
       game = @games.at(@running_game_name_of(player))
       @tell(edit tx, player, report.rehearsal(game, player, all))
     }
+    :say(remark) => @announce(edit tx, @game_name_of(player), player, "{player} says: {remark}")
     :leave => {
       @withdraw(edit tx, player, @game_name_of(player))
       @tell(edit tx, player, "You left the game.")
@@ -306,7 +308,7 @@ pub spec fn refusal_due(lobby: Lobby, player: Str, command: Command) -> Refusal?
     } else {
       :not_started
     }
-    (:leave, some(_)) => none
+    (:say(_) | :leave, some(_)) => none
   }
 }
 
@@ -352,7 +354,7 @@ fn Lobby.join(edit self, edit tx: Tx, player: Str, name: Str) {
 
   news = @admit(player, name)
   @visits.at_to_edit(player).game_name = name
-  @tell_gathering(edit tx, name, player, news)
+  @announce(edit tx, name, player, news)
 }
 
 fn Lobby.is_full(self, name: Str) -> Bool { @gatherings.get(name)?.size == max_players }
@@ -385,14 +387,14 @@ fn Lobby.add_robot(edit self, edit tx: Tx, player: Str) {
   if @is_full(name) { fail Refusal.game_full }
 
   news = @admit(robot_names[@gatherings.at(name).count(is_robot)], name)
-  @tell_gathering(edit tx, name, player, news)
+  @announce(edit tx, name, player, news)
 }
 
 fn Lobby.remove_robot(edit self, edit tx: Tx, player: Str) {
   name = @gathering_led_by(player)
   at = @gatherings.at(name).find_last_where(is_robot) else fail Refusal.no_robot
   robot = @gatherings.at_to_edit(name).remove(at)
-  @tell_gathering(edit tx, name, player, "{robot} left.")
+  @announce(edit tx, name, player, "{robot} left.")
 }
 
 fn Lobby.start(edit self, edit tx: Tx, player: Str) {
@@ -544,7 +546,7 @@ fn Lobby.withdraw(edit self, edit tx: Tx, player: Str, name: Str) {
       ""
     }
 
-    return @tell_gathering(edit tx, name, player, "{player} left.{handover}")
+    return @announce(edit tx, name, player, "{player} left.{handover}")
   }
 
   @unseat(edit tx, player, name)

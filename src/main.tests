@@ -671,6 +671,7 @@ test "nothing that a player does puts off the end of a round" with scenarios {
     ("bob", "map\ntry go\nhelp\ngames\nstart\njoin andes\ngo, fly, go"),
     ("bob", "round 2: go, go, go"),
     ("bob", "x".repeat(300)),
+    ("bob", "say one moment"),
     ("bob", "leave"),
     ("bob", "quit"),
     ("eve", "eve\njoin andes"),
@@ -802,7 +803,7 @@ test "games don't all start with the same wagons" with scenarios {
   })
 }
 
-test "help explains every order, how to name a round, and robots" with scenarios {
+test "help explains every order, how to name a round, robots and remarks" with scenarios {
   with_server(() => {
     sign_in("ann")
     help = send("ann", "help")
@@ -810,7 +811,9 @@ test "help explains every order, how to name a round, and robots" with scenarios
       expect help.contains("\n  {word} ")
     }
 
-    for command in ["add robot", "remove robot"] { expect help.contains("\n  {command} ") }
+    for command in ["add robot", "remove robot", "say TEXT"] {
+      expect help.contains("\n  {command} ")
+    }
   })
 }
 
@@ -1111,6 +1114,136 @@ fn robots_orders_behind_ann(line: Str) -> List<Text> {
 
 test "a robot keeps its orders when a train leaves the line in mid-round" with scenarios {
   expect robots_orders_behind_ann("leave") == robots_orders_behind_ann("wait, wait, wait")
+}
+
+const no_game_refusal: Str = "You aren't in a game. Type games to list them, or join NAME.\n"
+
+test "a remark reaches the people who are in my game, and nobody else" with scenarios {
+  with_server(() => {
+    for player in ["ann", "bob", "cy", "dan"] { sign_in(player) }
+    _ = send("dan", "join alps")
+    _ = send("ann", "join andes")
+    expect send("ann", "say Anyone here?") == "ann says: Anyone here?\n"
+    notice = "bob joined andes, which now has ann, bob. ann can type start to begin.\n"
+    expect send("bob", "join andes") == notice and receive("ann") == notice
+
+    remark = "bob says: Wait for Cy, please\n"
+    expect send("bob", "say Wait for Cy, please") == remark and receive("ann") == remark
+    for player in ["cy", "dan"] { expect receive(player) == "" }
+  })
+}
+
+test "no part of a remark is obeyed" with scenarios {
+  with_server(() => {
+    start_game("andes", ["ann", "bob"])
+    _ = send("ann", "go, switch, go 6")
+    _ = receive("bob")
+    for text in ["round 1: wait, wait, wait", "quit", "leave", "/ HTTP/1.1"] {
+      expect send("ann", "say {text}") == "ann says: {text}\n"
+      expect receive("bob") == "ann says: {text}\n"
+    }
+
+    remark = "bob says: go, go, go\n"
+    expect send("bob", "say go, go, go") == remark and receive("ann") == remark
+    expect send("bob", "wait, wait, wait").contains("  ann: go 6 - ran 6\n")
+    expect send("bob", " QUIT ") == "Goodbye.\n"
+  })
+}
+
+test "a remark is passed on as typed, less the white space at its ends" with scenarios {
+  cases: List<(List<u8>, Text)> = [
+    (concat(["  SAY   ¡Hola, JOSÉ!  Back OUT  \r\n"]), "¡Hola, JOSÉ!  Back OUT"),
+    (concat(["say caf", [0xe9], "\n"]), "caf\u{fffd}"),
+    (concat(["say ", "x".repeat(252), "\n"]), "x".repeat(252)),
+    (concat(["say ", [0xe9; 252], "\n"]), "\u{fffd}".repeat(252)),
+  ]
+  with_server(() => {
+    start_game("andes", ["ann", "bob"])
+    for (line, text) in cases {
+      remark = "ann says: {text}\n"
+      expect write_bytes("ann", line, 1s).bytes() == remark.bytes
+      expect write_bytes("bob", "", 1s).bytes() == remark.bytes
+    }
+
+    expect send("ann", "say {"x".repeat(253)}") == long_line_refusal and receive("bob") == ""
+  })
+}
+
+test "a remark needs text, then plain text, and then a game" with scenarios {
+  with_server(() => {
+    start_game("andes", ["ann", "bob"])
+    sign_in("cy")
+    for player in ["cy", "ann"] {
+      expect send(player, "say") == "Say what? As in: say I'll back out\n"
+      for line in ["say hi\u{1b}[2J", "say ok\rbob is ready."] {
+        expect send(player, line) == "You can only say plain text.\n"
+      }
+
+      for line in ["sayhello", "say: hi"] {
+        expect send(player, line) == "That isn't a command. Type help to list them.\n"
+      }
+    }
+
+    expect send("cy", "say hi") == no_game_refusal
+    expect receive("bob") == ""
+  })
+}
+
+test "someone who has left a game can neither speak in it nor hear it" with scenarios {
+  with_server(() => {
+    start_game("andes", ["ann", "bob", "cat"])
+    _ = send("cat", "leave")
+    _ = receive("ann")
+    expect send("cat", "say bye") == no_game_refusal
+    expect send("ann", "say Just us") == "ann says: Just us\n" and receive("cat") == ""
+  })
+}
+
+test "a player who only talks misses the round" with scenarios {
+  scenarios.run(main, settings: ["--listen", "127.0.0.1:8090", "--round-time", "1s"], () => {
+    for player in ["ann", "bob"] { _ = send(player, "{player}\njoin andes") }
+    var heard = send("ann", "start")
+    for round in 1..=3 {
+      _ = send("bob", "wait, wait, wait")
+      expect send("ann", "say one moment") == "bob is ready.\nann says: one moment\n"
+      news = write_bytes("ann", "", 2s).bytes().utf8_lossy()
+      expect news.starts_with("\nRound {round} ran:")
+      heard += news
+    }
+
+    expect heard.ends_with("You've missed 3 rounds in a row, so you're out.\n")
+    expect not heard.contains("ann is ready") and receive("bob").contains("Game over. bob wins.")
+    for player in ["ann", "bob"] { expect send(player, "say bye") == no_game_refusal }
+  })
+}
+
+test "a robot neither listens nor answers" with scenarios {
+  with_server(() => {
+    start_game("andes", ["ann"], robot_count: 1)
+    expect send("ann", "say Move over, robot-1") == "ann says: Move over, robot-1\n"
+    expect send("ann", "map").ends_with("Round 1 of 24: ann, then robot-1. Take your time.\n")
+  })
+}
+
+test "a rival who never stops talking can't get me cut off, or crowd out a round" with scenarios {
+  with_server(() => {
+    start_game("andes", ["ann", "bob"])
+
+    // Ann reads, but not as fast as Bob writes.
+    for round in 1..=2 {
+      _ = send("ann", "wait, wait, wait")
+      for _ in 0..10 {
+        expect send("bob", "say {"x".repeat(252)}\n".repeat(100)).count("bob says: ") == 100
+      }
+
+      _ = send("bob", "wait, wait, wait")
+      reply = write_bytes("ann", "", 1s)
+      expect not reply.is_closed() and reply.bytes().contains("Round {round + 1} of 24")
+    }
+
+    _ = send("bob", "say Sorry")
+    expect receive("ann") == "bob says: Sorry\n"
+  })
 }
 
 type Visitor = ann | bob | cat | dan | eve

@@ -59,8 +59,8 @@ pub fn handle_connection(edit connection: listener.Connection) {
       continue
     }
 
-    text = line.utf8_lossy().trim().lower_ascii()
-    if text == "quit" { return connection.send("Goodbye.\n") }
+    text = line.utf8_lossy().trim()
+    if text.equals_no_case_ascii("quit") { return connection.send("Goodbye.\n") }
     if not text.is_empty() { run_command(player, text) }
   }
 }
