@@ -1,7 +1,7 @@
 # Notes
 
 ## Open questions about the spec
-- The ticket has everyone in a game told every remark, with no limit on how many. A fast talker could then get a slower reader disconnected, against rule 8. So someone who is 32 KB behind misses other people's remarks. Should they, or the speaker, be told of that? For now, neither is.
+- The ticket has everyone in a game told every remark, with no limit on how many. A fast talker could then get a slower reader disconnected, or keep their orders from being read, against rules 8 and 16. So someone who is far behind misses other people's remarks. Should they, or the speaker, be told of that? For now, neither is.
 - Unicode's line and paragraph separators (U+2028 and U+2029), and its marks that change the direction of text, aren't among the ticket's control characters. Should a remark that has one be refused? For now, it's passed on.
 
 ## Rules that must always hold
@@ -64,4 +64,5 @@
 - A remark is refused for the first of these that applies: no text, a control character in the text (U+0000 to U+001F, or U+007F to U+009F), and being in no game.
 - `games` lists the first 20 games that have room, by name.
 - A player who has 32 KB of messages waiting isn't told what others say, or who joins or leaves their game before it starts, even if that makes it theirs to start. Their own remark, join, `add robot` or `remove robot` is always answered.
+- Nor is a player told what others say while their client has yet to accept 64 KB of what has already been sent.
 - A player is disconnected if over 64 KB of messages are waiting, or if their client stops accepting them for a minute.

@@ -4,7 +4,7 @@ part secrecy
 
 import shared_state { SharedState, Table, Tx, Visitor }
 import tasks
-import ./commands { Command, Refusal, Round }
+import ./commands { Command, Refusal, Remark, Round }
 import ./game {
   Game, Seat, is_robot, max_missed_rounds, max_players, min_players, only_readies_robots,
   robot_names,
@@ -265,7 +265,7 @@ pub fn Lobby.obey(edit self, edit tx: Tx, player: Str, command: Command) {
       game = @games.at(@running_game_name_of(player))
       @tell(edit tx, player, report.rehearsal(game, player, all))
     }
-    :say(remark) => @announce(edit tx, @game_name_of(player), player, "{player} says: {remark}")
+    :say(remark) => @announce(edit tx, @game_name_of(player), player, remark_notice(player, remark))
     :leave => {
       @withdraw(edit tx, player, @game_name_of(player))
       @tell(edit tx, player, "You left the game.")
@@ -441,6 +441,16 @@ fn Lobby.submit(edit self, edit tx: Tx, player: Str, plan: Plan, round: Round?) 
 }
 
 fn ready_notice(player: Str) -> Text { "{player} is ready." }
+
+fn remark_notice(speaker: Str, remark: Remark) -> Text { "{speaker} says: {remark}" }
+
+// No line but a remark has "says:" for its second word.
+pub fn without_others_remarks(messages: Str, player: Str) -> Text {
+  messages.lines()
+    .filter(line => line.words().get(1) != "says:" or line.words().first() == player)
+    .map(line => "{line}\n")
+    .join("")
+}
 
 fn Lobby.play_round(edit self, edit tx: Tx, name: Str) {
   claim has_moved_on(old self, name, self) and not is_stalled(self, name)

@@ -1,3 +1,5 @@
+import clock { FakeRandom }
+
 test "an outbox holds 64 KB, and takes nothing more once a message hasn't fit" {
   var lobby = Lobby { round_time: 2m }, tx = Tx.for_test()
   expect lobby.arrive("ann")
@@ -22,4 +24,30 @@ test "news of a gathering fills at most half an outbox, but my own join is alway
   lobby.tell(edit tx, "ann", "x".repeat(size))
   lobby.depart(edit tx, "bob")
   expect lobby.take_outbox("ann").text.ends_with("bob left.\n") == is_told
+}
+
+// All that a player is sent in a short game. His rival's name, and the game's, is "says".
+fn bobs_messages(does_rival_speak: Bool) -> Text {
+  var lobby = Lobby { round_time: 2m }, tx = Tx.for_test()
+  expect lobby.arrive("says") and lobby.arrive("bob")
+  with Random = FakeRandom {} {  // Each call gets the same wagons.
+    for line in [
+      "join says", "games", "help", "start", "try go", "go, go, go", "say bob says: hi",
+    ] {
+      for player in ["says", "bob"] {
+        if player == "bob" and line == "start" { continue }
+        if player == "says" and line.starts_with("say ") and not does_rival_speak { continue }
+        lobby.obey(edit tx, player, commands.parse(line))
+      }
+    }
+  }
+
+  lobby.depart(edit tx, "says")
+  lobby.take_outbox("bob").text
+}
+
+test "leaving out others' remarks keeps every other line" {
+  expect bobs_messages(true).contains("\nsays says: bob says: hi\nbob says: bob says: hi\n")
+  expect without_others_remarks(bobs_messages(true), "bob") == bobs_messages(false)
+  expect without_others_remarks("", "bob") == ""
 }

@@ -8,6 +8,7 @@ import ./lobby { Name, Shared }
 import ./orders { UnknownOrder }
 
 const max_line_size = 256
+const max_backlog_for_remarks = 64 << 10
 
 pub const options: listener.Options = listener.Options {
   shutdown_timeout: 4s,
@@ -35,7 +36,7 @@ pub fn handle_connection(edit connection: listener.Connection) {
   var is_line_refused = false  // whether what comes next is the rest of a line that's too long
   loop {
     outbox = shared_state.change(Shared, (state, _) => state.take_outbox(presence.player))
-    connection.send(outbox.text)
+    send_messages(edit connection, player, outbox.text)
     if outbox.has_overflowed {
       return connection.send("You fell too far behind. Goodbye.\n")
     }
@@ -62,6 +63,16 @@ pub fn handle_connection(edit connection: listener.Connection) {
     text = line.utf8_lossy().trim()
     if text.equals_no_case_ascii("quit") { return connection.send("Goodbye.\n") }
     if not text.is_empty() { run_command(player, text) }
+  }
+}
+
+// If other people's remarks filled the socket, a send would wait, with this player's orders unread,
+// and after a minute would cut them off. So remarks stop while the client has much left to accept.
+fn send_messages(edit connection: listener.Connection, player: Str, messages: Str) {
+  if Net.unacked_bytes(connection.socket) < max_backlog_for_remarks {
+    connection.send(messages)
+  } else {
+    connection.send(lobby.without_others_remarks(messages, player))
   }
 }
 

@@ -1,0 +1,65 @@
+// On the built server, floods a player who isn't keeping up with the largest remarks that there
+// are, and checks that her orders still count, and that she gets every report.
+import exec
+import net
+import settings
+import tasks
+import unix
+
+// Reads until the server has sent `wanted`, and returns all that arrived.
+fn read_until(client: net.Conn, wanted: Str) -> List<u8> {
+  var received = List<u8>()
+  while not received.contains(wanted) {
+    bytes = tasks.limit_waits(20s, () => client.next()) else panic("the server hung up too soon")
+    received.extend(bytes)
+  }
+
+  received
+}
+
+fn main() {
+  // Windows doesn't say how much a client has yet to accept.
+  if Process.system() is :windows { return }
+
+  program = Env.get("PROGRAM") else panic("PROGRAM isn't set")
+  port = settings.port("PORT") else panic("PORT isn't set")
+  command = exec.any_program(program, ["--listen", "127.0.0.1:{port}"])
+  :started(server) = exec.start(command, exec.Start { output: :pipe, error: :inherit })
+    else panic("the server didn't start")
+  if Exec.stream(server, :output)?.next() is none { panic("the server didn't start") }
+
+  ann = net.connect("127.0.0.1", port)
+  bob = net.connect("127.0.0.1", port)
+  ann.add("ann\njoin andes\n".bytes)
+  _ = read_until(ann, "ann joined")
+  bob.add("bob\njoin andes\n".bytes)
+  _ = read_until(ann, "bob joined")
+  ann.add("start\n".bytes)
+  _ = read_until(bob, "Round 1 of 24")
+
+  // Each of these bytes is passed on as three, so Bob says over 3 MB in a round.
+  remark = concat(["say ", [0xe9; 252], "\n"])
+  for round in 1..=3 {
+    for _ in 0..100 {
+      for _ in 0..50 { bob.add(remark) }
+      bob.add("say over\n".bytes)
+      _ = read_until(bob, "bob says: over\n")
+    }
+
+    ann.add("go 1, wait, wait\nsay Hush {round}\n".bytes)
+    _ = read_until(bob, "ann is ready.\nann says: Hush")
+    bob.add("wait, wait, wait\n".bytes)
+    _ = read_until(bob, "Round {round + 1} of 24")
+  }
+
+  heard = read_until(ann, "Round 4 of 24")
+  for round in 1..=3 {
+    if not heard.contains("ann says: Hush {round}\nbob is ready.\n\nRound {round} ran:") {
+      panic("Ann missed more than Bob's remarks")
+    }
+  }
+
+  bob.add("say Sorry\n".bytes)
+  _ = read_until(ann, "bob says: Sorry\n")
+  _ = exec.stop(server, :term, 10s)
+}
