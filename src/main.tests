@@ -1225,6 +1225,20 @@ test "a robot neither listens nor answers" with scenarios {
   })
 }
 
+test "when all talk and send orders at once, all see it in the same order" with scenarios {
+  with_server(() => {
+    players = ["ann", "bob", "cat", "dan"]
+    start_game("andes", players)
+    replies = simulate(only: [], () => {
+      tasks.map(players, player => send(player, "say 1\ngo, go, go\nsay 2") + receive(player))
+    })
+
+    news = replies.map(reply => reply.replace("Your orders for round 1: go, go, go\n", ""))
+    expect news[0].count(" says: ") == 8 and news[0].count("Round 1 ran") == 1
+    expect news.all(heard => heard == news[0])
+  })
+}
+
 test "a rival who never stops talking can't get me cut off, or crowd out a round" with scenarios {
   with_server(() => {
     start_game("andes", ["ann", "bob"])
@@ -1259,6 +1273,7 @@ type Action =
   | orders_for_round_2
   | long_line
   | map
+  | speak
   | leave
   | hang_up
   | sit_out_round
@@ -1275,6 +1290,7 @@ fn act(visitor: Visitor, action: Action) -> scenarios.Reply {
     :orders_for_round_2 => "round 2: go, switch, drop front"
     :long_line => "leave".pad_end(257)
     :map => "map"
+    :speak => "say go, go, go"
     :leave => "leave"
     :hang_up => {
       close(visitor.name)
@@ -1374,7 +1390,7 @@ fn ModelGame.follow(edit self, player: Str, action: Action, is_free: Bool) {
     :orders_for_round_2 => if @round == 2 { @make_ready(player) }
     :leave | :hang_up => @seats.retain(seat => seat.player != player)
     :sit_out_round => if @has_clock { @end_round() }
-    :map | :long_line => {}
+    :map | :speak | :long_line => {}
   }
 
   @close_if_deserted()
@@ -1407,13 +1423,23 @@ fn expect_agreement(model: [ModelGame]) {
   }
 }
 
+fn expect_remark_heard(model: [ModelGame], speaker: Visitor, reply: Str) {
+  game = model.first_where(each => each.has(speaker.name))
+  remark = "{speaker.name} says: go, go, go\n"
+  expect reply == if game is none { no_game_refusal } else { remark }
+  for other in Visitor.all.filter(each => each != speaker) {
+    expect receive(other.name) == if game?.has(other.name) == true { remark } else { "" }
+  }
+}
+
 // In so few steps, no game reaches its last round, and only `sit_out_round` uses up a round's time.
 type Steps = List<(Visitor, Action)> where it.size <= 20
 
 fn expect_model_to_follow(take model: List<ModelGame>, steps: [(Visitor, Action)]) {
   // At the end, everyone tries to get into one game.
   for (visitor, action) in steps + Visitor.all.map(each => (each, Action.join_alps)) {
-    _ = act(visitor, action)
+    reply = act(visitor, action).bytes().utf8_lossy()
+    if action is :speak { expect_remark_heard(model, visitor, reply) }
     _ = receive("eve")
     is_free = not model.any(game => game.has(visitor.name))
     for edit game in model { game.follow(visitor.name, action, is_free) }
