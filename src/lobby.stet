@@ -1,6 +1,6 @@
 // The state that all connections share: who is here, the games that they're in, and what each of
 // them has yet to be sent.
-part secrecy
+part secrecy, hearing
 
 import shared_state { SharedState, Table, Tx, Visitor }
 import tasks
@@ -190,8 +190,13 @@ fn Lobby.tell_all(edit self, edit tx: Tx, name: Str, message: Str) {
 // far behind, who would otherwise be cut off.
 fn Lobby.announce(edit self, edit tx: Tx, name: Str, sender: Str, news: Str) {
   claim crowds_out_nobody(old self, sender, self)
+  claim offers_just(old self, (old self).people_in(name), sender, news, self)
 
-  for player in @people_in(name) {
+  people = @people_in(name)
+  for i, player in people {
+    invariant crowds_out_nobody(old self, sender, self)
+    invariant offers_just(old self, people[..i], sender, news, self)
+
     has_room = @visits.at(player).outbox.text.size + news.size < max_outbox_size / 2
     if has_room or player == sender { @tell(edit tx, player, news) }
   }
@@ -221,6 +226,9 @@ pub fn Lobby.obey(edit self, edit tx: Tx, player: Str, command: Command) {
 
   claim if succeeds and command is :submit(_, _) { reveals_only_readiness(old self, player, self) }
   claim if succeeds and command is :submit(plan, _) { only_stores(old self, player, plan, self) }
+
+  claim if command is :say(_) { only_talks(old self, player, self) }
+  claim if succeeds and command is :say(remark) { passes_on(old self, player, remark, self) }
 
   // Short of starting a game with me, nothing that a stranger types can get me cut off.
   claim if game_of(old self, player) is none and command is not :start {
@@ -442,7 +450,18 @@ fn Lobby.submit(edit self, edit tx: Tx, player: Str, plan: Plan, round: Round?) 
 
 fn ready_notice(player: Str) -> Text { "{player} is ready." }
 
-fn remark_notice(speaker: Str, remark: Remark) -> Text { "{speaker} says: {remark}" }
+fn remark_notice(speaker: Str, remark: Remark) -> Text {
+  claim result.bytes == speaker.bytes + " says: ".bytes + remark.bytes
+  claim if is_name(speaker) { not result.has_controls() } by {
+    printable_ascii_is_plain(speaker.bytes)
+    printable_ascii_is_plain(" says: ".bytes)
+    utf8_chars_join(speaker.bytes, " says: ".bytes)
+    utf8_join(speaker.bytes, " says: ".bytes)
+    utf8_chars_join(speaker.bytes + " says: ".bytes, remark.bytes)
+  }
+
+  "{speaker} says: {remark}"
+}
 
 // No line but a remark has "says:" for its second word.
 pub fn without_others_remarks(messages: Str, player: Str) -> Text {

@@ -1,0 +1,53 @@
+// Who hears a remark, and what it must leave alone. Only proofs use this code.
+part of lobby
+
+// Whether a speaker has changed no game, cut nobody off, and reached nobody outside their own game.
+pub spec fn only_talks(before: Lobby, speaker: Str, after: Lobby) -> Bool {
+  identical(
+    (after.gatherings, after.games, after.deadlines),
+    (before.gatherings, before.games, before.deadlines),
+  )
+    and crowds_out_nobody(before, speaker, after)
+    and every other: Text {
+      company_of(before, speaker).has(other) or view_of(after, other) == view_of(before, other)
+    }
+}
+
+// Whether each person in the speaker's game was offered the remark, under the speaker's name.
+pub spec fn passes_on(before: Lobby, speaker: Str, remark: Remark, after: Lobby) -> Bool {
+  offers_just(before, company_of(before, speaker), speaker, remark_notice(speaker, remark), after)
+}
+
+// The people in this player's game, whether or not it has started.
+spec fn company_of(lobby: Lobby, player: Str) -> [Text] {
+  name = lobby.visits.get(player)?.game_name else return []
+  if lobby.gatherings.get(name) is some(players) {
+    return players.filter(each => not is_robot(each))
+  }
+
+  game = lobby.games.get(name) else return []
+  game.seats.map(seat => seat.player).filter(each => not is_robot(each))
+}
+
+// Whether these people were offered the news, and nobody was told anything else.
+spec fn offers_just(before: Lobby, people: [Text], sender: Str, news: Str, after: Lobby) -> Bool {
+  every player: Text {
+    times = people.count(each => each == player)
+    view_of(after, player) == offered(view_of(before, player), news, player == sender, times)
+  }
+}
+
+// The sender is always told. Anyone else is, unless that would leave over 32 KB waiting.
+spec fn offered(before: View?, news: Str, is_sender: Bool, times: Int) -> View? {
+  if times <= 0 { return before }
+  view = try offered(before, news, is_sender, times - 1)
+  if is_sender or view.text.size + news.size + 1 <= 32_768 { told(view, news) } else { view }
+}
+
+proof fn printable_ascii_is_plain(bytes: [u8]) {
+  require every byte in bytes { 0x20 <= byte < 0x7f }
+
+  claim every code in utf8_chars(bytes) { 0x20 <= code < 0x7f }
+
+  if bytes.size > 0 { printable_ascii_is_plain(bytes[1..]) }
+}
