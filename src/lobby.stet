@@ -454,10 +454,6 @@ fn remark_notice(speaker: Str, remark: Remark) -> Text {
   claim result.bytes == speaker.bytes + " says: ".bytes + remark.bytes
   claim if is_name(speaker) { not result.has_controls() } by {
     printable_ascii_is_plain(speaker.bytes)
-    printable_ascii_is_plain(" says: ".bytes)
-    utf8_chars_join(speaker.bytes, " says: ".bytes)
-    utf8_join(speaker.bytes, " says: ".bytes)
-    utf8_chars_join(speaker.bytes + " says: ".bytes, remark.bytes)
   }
 
   "{speaker} says: {remark}"
