@@ -45,6 +45,12 @@ Everyone's first order runs, then everyone's second, and then everyone's third. 
 
 You can replace your orders until the round runs. The server can't tell which round bare orders were meant for, so a correction that just misses its round runs in the next, from wherever your train then is. To rule that out, name the round, as in `round 5: go, switch, go 6`. Those orders are refused unless round 5 is the one that's open.
 
+## Talking
+
+Type `say I'll back out`, and each person in your game, you included, is told `ann says: I'll back out`. That works before and after the start, and as often as you like. The text is passed on as you typed it, but can't have control characters, and the whole line may have 256 bytes. Talking isn't sending orders, so if you only talk, you still miss the round.
+
+Someone who has fallen tens of kilobytes behind in reading misses other people's remarks until they catch up, so that a flood of talk can't get them disconnected or hold up their orders. They still get every round's report.
+
 ## Robots
 
 Before the start, whoever can start the game may type `add robot`, which seats robot-1, then robot-2, then robot-3. `remove robot` takes out the one added last. A robot plays by the same rules as you, and can win. It chooses its orders from the board as each round opens, so no round waits for it, and it never sees yours. A game ends with no result when its last person goes.
@@ -108,10 +114,17 @@ How a robot drives is only tested: that it never misses a delivery within three 
 
 That the lobby and the connection add nothing about your orders to those reports, or to any other message, is only tested, by playing a scene twice with different orders and comparing what the others are sent. Nothing checks how long a reply takes.
 
+**Of remarks,** it's proved that:
+- A remark is added to the waiting messages of each person in the speaker's game, and of nobody else. It skips only someone other than the speaker who would then have over 32 KB waiting.
+- Speaking changes no game, so nobody's orders, readiness, deadline or missed rounds. Nor can it fill anyone else's 64 KB of waiting messages.
+- A remark is the speaker's name, "says:" and the text. With a name of letters and digits, it has no control character, and so no line feed or carriage return.
+
+Reading the text from the line is only tested, as is the order in which people see remarks and other news. So is sending them, which leaves out other people's remarks while a client has 64 KB yet to accept, so that its orders are still read. That needs a count that Linux and macOS give and Windows doesn't, so there a flood can still delay a very slow reader's orders, or get them cut off.
+
 **Everything else** is only tested: reading what's typed, drawing the map, wording messages, and the limits on names, lines and connections. So is that a line that's too long or badly written is refused at no cost to you, and that no refusal ends your connection.
 
 The proofs are about calls that don't panic. That a player is in the game that they act on, and that their train is on the line, is checked on every call. If such a check failed, that change would be dropped, and other games would go on.
 
 ## The code
 
-From the bottom up, in src/: `track` is the layout, `train` and `railway` are the rules, `orders` and `commands` read what's typed, `robot` chooses orders with help from `region`, and `game` plays rounds. `chart` and `report` describe a game, `lobby` is the shared state, `secrecy` states what it may reveal, and `talk` handles a connection. test/run.stet plays a hundred games at once on the built server, and test/robots.stet times a hundred with robots.
+From the bottom up, in src/: `track` is the layout, `train` and `railway` are the rules, `orders` and `commands` read what's typed, `robot` chooses orders with help from `region`, and `game` plays rounds. `chart` and `report` describe a game, `lobby` is the shared state, `secrecy` states what it may reveal, `hearing` states who hears a remark, and `talk` handles a connection. test/run.stet plays a hundred games at once on the built server, test/robots.stet times a hundred with robots, and test/flood.stet floods a player with remarks.
