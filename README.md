@@ -68,6 +68,10 @@ With a hundred games of three robots being played at once, the slowest reply too
 
 ## What's proved, and what's tested
 
+Two gaps apply throughout:
+- **Who is in which game is only tested,** against a plain model on random visits. That includes your being out of a game once you leave, disconnect or miss three rounds, and so hearing no more of it.
+- **The proofs about messages stop at your queue,** where the server holds up to 64 KB for you, and cuts you off if that overflows. Sending them from there is only tested, and it isn't proved that others can't cut you off or hold you up. If you read only a few kilobytes a second, they can: a flood of `join` and `leave` before the start can disconnect you, and that or a flood of talk can make you see the board too late to play. REVIEWS.md has the cases.
+
 **On the line,** it's proved for every sequence of orders that:
 - No two vehicles share a length of track, and no train runs past the buffers. A slope's two lanes part only in its village, and two slopes meet only in their dead end.
 - Only `go` and `siding` move a train. It covers only clear track, never hops between lanes, and stops short only if the next length isn't clear.
@@ -90,15 +94,15 @@ The lengths of the slopes and dead ends are only tested. So are the lane and the
 Where trains start, where new wagons are bound, and their fares are only tested.
 
 **Of time and commands,** it's proved that:
-- A game has a clock to the end if it started with two or more people, and otherwise has no deadlines at all.
+- A game that starts with two or more people keeps its clock to the end. Any other game has no deadlines.
 - With a clock, each round has a deadline, and nothing that a player does moves it. When the timer finds that it has passed, the round runs.
 - A round never waits once it has every remaining person's orders, and no command or disconnection runs it sooner.
-- A well-formed command is refused exactly when it doesn't apply, as when a game is full or hasn't started, someone else is its starter, or orders name a round that isn't open. That changes no game and nobody's seat or orders, and nobody else hears of it.
+- A well-formed command is refused exactly when it doesn't apply, as when a game is full or hasn't started, someone else is its starter, or orders name a round that isn't open. A refusal changes no game and nobody's seat or orders, and nobody else hears of it.
 - Orders that name a round are kept only while that round is open, and no orders outlast their round. Reading the round's number from the line is only tested.
 - Once a game is yours to start, nobody else can start it or take it over. That it passes to the person who joined next is only tested.
-- Someone who isn't in a running game can't get you cut off by filling your 64 KB of waiting messages, whatever they type short of `start`, or by disconnecting.
+- Someone who isn't in a running game can't overflow your queue by disconnecting, or by any command other than `start`.
 
-The round's length, and that the timer looks each second, are only tested. So is who is in which game, including that a player is put out after three missed rounds or on disconnecting. A plain model checks that on random visits. That stopping the server decides no game is only tested too. That a running game's reports fit in those 64 KB isn't proved.
+It's only tested that a round lasts the time that was set, that the timer looks each second, and that stopping the server decides no game. It isn't proved that a running game's reports fit in your queue.
 
 **Of robots,** it's proved that:
 - A robot has its orders in from the moment that a round opens. Nothing that anyone then types changes them, and those are the orders that run.
@@ -112,14 +116,16 @@ How a robot drives is only tested: that it never misses a delivery within three 
 - The board, the running order and what a rival's `try` shows are the same whichever orders you sent. No refusal depends on them.
 - `try`, `map`, `games` and `help` change no game, and tell nobody else anything.
 
-That the lobby and the connection add nothing about your orders to those reports, or to any other message, is only tested, by playing a scene twice with different orders and comparing what the others are sent. Nothing checks how long a reply takes.
+It's only tested that nothing else in the server gives your orders away. The test plays a scene twice with different orders, and compares what the others are sent. Nothing checks how long a reply takes.
 
 **Of remarks,** it's proved that:
-- A remark is added to the waiting messages of each person in the speaker's game, and of nobody else. It skips only someone other than the speaker who would then have over 32 KB waiting.
-- Speaking changes no game, so nobody's orders, readiness, deadline or missed rounds. Nor can it fill anyone else's 64 KB of waiting messages.
-- A remark is the speaker's name, "says:" and the text. With a name of letters and digits, it has no control character, and so no line feed or carriage return.
+- A remark is queued for nobody outside the speaker's game. It's queued for each person in that game, except a listener whose queue would then hold over 32 KB.
+- Speaking doesn't change anyone's orders, readiness, deadline or count of missed rounds, or anything else in a game. It can't overflow anyone else's queue.
+- A remark is the speaker's name, "says:" and the text, on one line. It has no control character, so long as the name is letters and digits.
 
-Reading the text from the line is only tested, as is the order in which people see remarks and other news. So is sending them, which leaves out other people's remarks while a client has 64 KB yet to accept, so that its orders are still read. That needs a count that Linux and macOS give and Windows doesn't, so there a flood can still delay a very slow reader's orders, or get them cut off.
+Reading the text that was typed is only tested, as is the order in which people see remarks and other news.
+
+A queued remark may still not be sent. While your client has 64 KB yet to accept, other people's remarks are dropped, so that your orders are still read. That's only tested, and works only if the server is on Linux or macOS. On Windows, a flood of talk can also delay a very slow reader's orders, or get them cut off.
 
 **Everything else** is only tested: reading what's typed, drawing the map, wording messages, and the limits on names, lines and connections. So is that a line that's too long or badly written is refused at no cost to you, and that no refusal ends your connection.
 
