@@ -1,6 +1,7 @@
 // These tests run the real main on a simulated network and clock, so a wait takes no time and a
 // race can be repeated.
 import clock { FakeRandom }
+import net
 import tasks
 import server/scenarios { checkpoint, close, send_sigterm, wait, write_bytes, write_bytes_until }
 import ./orders { Plan }
@@ -1257,6 +1258,105 @@ test "a rival who never stops talking can't get me cut off, or crowd out a round
 
     _ = send("bob", "say Sorry")
     expect receive("ann") == "bob says: Sorry\n"
+  })
+}
+
+// A client that takes `bytes_per_read` from its socket every 0.1 seconds.
+type SlowClient { socket: net.Conn, bytes_per_read: Int, pending: List<u8> = [] }
+
+fn SlowClient.new(bytes_per_read: Int) -> SlowClient {
+  SlowClient { socket: net.connect("127.0.0.1", 8090), bytes_per_read }
+}
+
+fn SlowClient.send(self, line: Str) { @socket.add("{line}\n".bytes) }
+
+// Reads to the end of the next `wanted`.
+fn SlowClient.read_past(edit self, wanted: Str) {
+  loop {
+    if @pending.find_bytes(wanted) is some(at) { return @pending.remove_range(0, at + wanted.size) }
+    @pending = copy @pending.last_items(wanted.size)
+    wait(100ms)
+    expect tasks.limit_waits(1m, () => Net.read(@socket, edit @pending, @bytes_per_read)) is :ok(_)
+  }
+}
+
+// Sends these lines a hundred times, and expects a reply to each. Returns all that arrived.
+fn send_burst(player: Str, lines: Str) -> Text {
+  burst = "{lines}\n".repeat(100)
+  replies = write_bytes(player, burst, 1s).bytes().utf8_lossy()
+  expect replies.count("\n") >= burst.count("\n")
+  replies
+}
+
+fn repeat_for(time: Duration, action: fn()) {
+  end = Clock.monotonic() + time
+  while Clock.monotonic() < end { action() }
+}
+
+test "after a stranger floods for seven minutes, a slow reader can start her game" with scenarios {
+  set_time_limit(120s)
+  with_server(() => {
+    var ann = SlowClient(bytes_per_read: 200)
+    ann.send("ann\njoin andes")
+    ann.read_past("ann joined andes")
+    _ = send("bob", "bob\njoin andes")
+    sign_in("eve")
+    end = Clock.monotonic() + 7m
+    _ = tasks.all(
+      () => {
+        while Clock.monotonic() < end - 1s { ann.read_past("\n") }
+      },
+      () => repeat_for(7m, () => {
+        _ = send_burst("eve", "join andes\nleave")
+        expect not write_bytes("bob", "", 1ms).bytes().contains("ann left")
+      }),
+    )
+
+    ann.send("start")
+    ann.read_past("Round 1 of 24")
+    expect Clock.monotonic() - end <= 30s
+  })
+}
+
+test "a flood doesn't keep a slow reader from playing every round" with scenarios {
+  set_time_limit(120s)
+  remark = "say {"x".repeat(250)}"
+  (flooder, lines, time) = each(
+    ("eve", "join andes\nleave", 15s),
+    ("bob", "add robot\nremove robot", 15s),
+    ("bob", remark[..], 5s),
+  )
+  with_server(() => {
+    _ = send("bob", "bob\njoin andes")
+    sign_in("eve")
+    var ann = SlowClient(bytes_per_read: 100)
+    ann.send("ann\njoin andes")
+    ann.read_past("ann joined andes")
+    start = Clock.monotonic() + time
+    _ = tasks.all(
+      () => {
+        for round in 1..=24 {
+          ann.read_past("Round {round} of 24")
+          expect round > 1 or Clock.monotonic() - start <= 30s
+          ann.send("round {round}: wait, wait, wait")
+          ann.read_past("Your orders for round {round}:")
+        }
+
+        ann.read_past("Game over. It's a tie between bob and ann.")
+      },
+      () => {
+        repeat_for(time, () => { _ = send_burst(flooder, lines) })
+        _ = send("bob", "start")
+        for round in 1..=24 {
+          var heard = send("bob", "wait, wait, wait")
+          while not heard.contains("Round {round} ran") {
+            heard = if lines == remark { send_burst("bob", remark) } else { receive("bob") }
+          }
+
+          expect not heard.contains("ann left")
+        }
+      },
+    )
   })
 }
 
