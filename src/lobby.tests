@@ -51,3 +51,52 @@ test "leaving out others' remarks keeps every other line" {
   expect without_others_remarks(bobs_messages(true), "bob") == bobs_messages(false)
   expect without_others_remarks("", "bob") == ""
 }
+
+type Rival = bob | cat | eve
+type Deed = typed(Command) | reconnect
+type Deeds = List<Deed> where it.size <= 6
+type Seconds = Int where 1 <= it <= 150
+
+// A rival does these things over and over, as fast as they like.
+data Flood { rival: Rival, deeds: Deeds, seconds: Seconds }
+type Floods = List<Flood> where it.size <= 4
+
+// Whatever game a rival asks for, it's Ann's.
+fn Lobby.suffer(edit self, rival: Rival, deed: Deed) {
+  var tx = Tx.for_test()
+  match deed {
+    :typed(command) => {
+      @obey(
+        edit tx,
+        rival.name,
+        if command is :join(_) { :join("andes") } else { command },
+      ) catch _ {}
+    }
+    :reconnect => {
+      @depart(edit tx, rival.name)
+      expect @arrive(rival.name)
+    }
+  }
+}
+
+test "whatever others do, if I read 1 KB a second, I'm never 30 seconds behind" (floods: Floods) {
+  set_time_limit(120s)
+  var lobby = Lobby { round_time: 2m }, tx = Tx.for_test(), unread = 0
+  for player in ["ann", "bob", "cat", "eve"] { expect lobby.arrive(player) }
+  for player in ["bob", "ann", "cat"] { lobby.obey(edit tx, player, :join("andes")) }
+  for flood in floods {
+    for _ in 0..flood.seconds {
+      loop {
+        for deed in flood.deeds { lobby.suffer(flood.rival, deed) }
+        outbox = lobby.take_outbox("ann")
+        unread += outbox.text.size
+        expect unread < 30_000 and not outbox.has_overflowed
+        if outbox.text.is_empty() { break }
+      }
+
+      _ = tasks.sleep(1s)
+      unread = max(unread - 1000, 0)
+      lobby.play_if_overdue(edit tx, "andes", Clock.monotonic())
+    }
+  }
+}
