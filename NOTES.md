@@ -1,7 +1,6 @@
 # Notes
 
 ## Open questions about the spec
-- The ticket has everyone in a game told every remark, with no limit on how many. A fast talker could then get a slower reader disconnected, or keep their orders from being read, against rules 8 and 16. So someone who is far behind misses other people's remarks. Should they, or the speaker, be told of that? For now, neither is.
 - Unicode's line and paragraph separators (U+2028 and U+2029), and its marks that change the direction of text, aren't among the ticket's control characters. Should a remark that has one be refused? For now, it's passed on.
 
 ## Rules that must always hold
@@ -22,6 +21,7 @@
 15. What I say reaches nobody outside my game.
 16. Speaking changes nobody's orders, readiness, deadline or missed rounds.
 17. A remark is always one line that begins with its speaker's name and "says:".
+18. If I read at least 1 KB a second, nothing that others type can get me disconnected, or make me see a round too late to play it in the usual two minutes.
 
 ## Other rules
 - A player is a person or a robot. The rules about connections, commands and missed rounds are for people.
@@ -60,9 +60,10 @@
 - Stopping the server decides no game. From then on, a lost connection doesn't count as leaving, and no round runs out of time.
 - A line whose first word is `say`, in any case, is a remark. The rest, less the white space at its ends, is passed on as typed, with U+FFFD for bytes that aren't UTF-8. No part of it is obeyed.
 - White space, in a remark as in any line, is a space, a tab, a carriage return or a form feed. Any other space, such as a no-break one, is text.
-- Each person in the speaker's game, the speaker included, is told a remark at once, before or after the start, and in the same order as other news. It isn't kept for those who join later. Robots neither speak nor listen.
+- Unless they miss it as chatter, each person in the speaker's game, the speaker included, is told a remark at once, before or after the start, and in the same order as other news. It isn't kept for those who join later. Robots neither speak nor listen.
 - A remark is refused for the first of these that applies: no text, a control character in the text (U+0000 to U+001F, or U+007F to U+009F), and being in no game.
 - `games` lists the first 20 games that have room, by name.
+- The allowance for chatter, which README.md gives, lasts as long as the connection. Joining another game doesn't renew it. The notice that names a new starter is free for that person, and is chatter for the rest.
 - A player who has 32 KB of messages waiting isn't told what others say, or who joins or leaves their game before it starts, even if that makes it theirs to start. Their own remark, join, `add robot` or `remove robot` is always answered.
 - Nor is a player told what others say while their client has yet to accept 64 KB of what has already been sent.
 - A player is disconnected if over 64 KB of messages are waiting, or if their client stops accepting them for a minute.

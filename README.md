@@ -49,7 +49,16 @@ You can replace your orders until the round runs. The server can't tell which ro
 
 Type `say I'll back out`, and each person in your game, you included, is told `ann says: I'll back out`. That works before and after the start, and as often as you like. The text is passed on as you typed it, but can't have control characters, and the whole line may have 256 bytes. Talking isn't sending orders, so if you only talk, you still miss the round.
 
-Someone who has fallen tens of kilobytes behind in reading misses other people's remarks until they catch up, so that a flood of talk can't get them disconnected or hold up their orders. They still get every round's report.
+### The limit on chatter
+
+*Chatter* is other people's remarks, and the notices of joining and leaving that others cause before the start, robots' included. You have an allowance for it, so that if you read at least 1 KB a second, no flood can get you disconnected or make you late for a round of two minutes.
+- It begins at 16,384 bytes when you give your name, and regains 100 bytes a second, up to that size.
+- Each line of chatter spends its bytes, line feed included. A line that doesn't fit is skipped whole, for you alone, and spends nothing.
+- Nothing else is counted or skipped by the allowance. Nor is the notice that makes a game yours to start.
+
+Someone who has fallen tens of kilobytes behind in reading also misses other people's remarks until they catch up. They still get every round's report.
+
+Nobody is told of anything that's missed, and no command is refused for coming too often.
 
 ## Robots
 

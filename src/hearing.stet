@@ -14,8 +14,22 @@ pub spec fn only_talks(before: Lobby, speaker: Str, after: Lobby) -> Bool {
 }
 
 // Whether each person in the speaker's game was offered the remark, under the speaker's name.
-pub spec fn passes_on(before: Lobby, speaker: Str, remark: Remark, after: Lobby) -> Bool {
-  offers_just(before, company_of(before, speaker), speaker, remark_notice(speaker, remark), after)
+pub spec fn passes_on(
+  before: Lobby,
+  speaker: Str,
+  remark: Remark,
+  now: MonotonicTime,
+  after: Lobby,
+) -> Bool {
+  offers_just(
+    before,
+    company_of(before, speaker),
+    speaker,
+    remark_notice(speaker, remark),
+    none,
+    now,
+    after,
+  )
 }
 
 // The people in this player's game, whether or not it has started.
@@ -30,18 +44,40 @@ spec fn company_of(lobby: Lobby, player: Str) -> [Text] {
 }
 
 // Whether these people were offered the news, and nobody was told anything else.
-spec fn offers_just(before: Lobby, people: [Text], sender: Str, news: Str, after: Lobby) -> Bool {
+spec fn offers_just(
+  before: Lobby,
+  people: [Text],
+  sender: Str,
+  news: Str,
+  heir: Text?,
+  now: MonotonicTime,
+  after: Lobby,
+) -> Bool {
   every player: Text {
     times = people.count(each => each == player)
-    view_of(after, player) == offered(view_of(before, player), news, player == sender, times)
+    view_of(after, player)
+      == if player == sender {
+        told_repeatedly(view_of(before, player), news, times)
+      } else {
+        offered(view_of(before, player), news, player == heir, now, times)
+      }
   }
 }
 
-// The sender is always told. Anyone else is, unless that would leave over 32 KB waiting.
-spec fn offered(before: View?, news: Str, is_sender: Bool, times: Int) -> View? {
+// Someone else's news is skipped if it would leave over 32 KB waiting. Otherwise it's told if it
+// fits the allowance, or if it makes the game this player's to start, which spends nothing.
+spec fn offered(before: View?, news: Str, is_heir: Bool, now: MonotonicTime, times: Int) -> View? {
   if times <= 0 { return before }
-  view = try offered(before, news, is_sender, times - 1)
-  if is_sender or view.text.size + news.size + 1 <= 32_768 { told(view, news) } else { view }
+  view = try offered(before, news, is_heir, now, times - 1)
+  if view.text.size + news.size + 1 > 32_768 { return view }
+  if is_heir { return told(view, news) }
+  allowance = after_spending(view.allowance, news, now) else return view
+  told(View { ..view, allowance }, news)
+}
+
+// An allowance regains 100 bytes a second, up to 16,384.
+spec fn bytes_left(allowance: Bucket, now: MonotonicTime) -> Int {
+  allowance.remaining(BucketLimit { n: 100, per: 1s, burst: 16_384 }, now)
 }
 
 proof fn printable_ascii_is_plain(bytes: [u8]) {

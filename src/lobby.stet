@@ -2,6 +2,7 @@
 // them has yet to be sent.
 part secrecy, hearing
 
+import rate_limit { Bucket, BucketLimit }
 import shared_state { SharedState, Table, Tx, Visitor }
 import tasks
 import ./commands { Command, Refusal, Remark, Round }
@@ -17,6 +18,10 @@ pub const max_outbox_size = 64 << 10
 const max_games_listed = 20
 pub const output_added = tasks.Notify.new()
 
+// How many bytes of others' chatter a person is sent. Someone who reads 1 KB a second gets through
+// that well within a round, however much the network would hold for them.
+const chatter_limit = BucketLimit { n: 100, per: 1s, burst: 16_384 }
+
 // Everyone sees a name, so it can't hold anything that could pass for the server's own words.
 pub type Name = Text where is_name(it)
 
@@ -27,7 +32,7 @@ fn is_name(text: Str) -> Bool {
 // If `has_overflowed` is set, the player has stopped reading, and is disconnected after `text`.
 pub data Outbox { text: Text = "", has_overflowed: Bool = false }
 
-data Visit { outbox: Outbox = Outbox {}, game_name: Text? = none }
+data Visit { allowance: Bucket, outbox: Outbox = Outbox {}, game_name: Text? = none }
 
 // A game's name is in `gatherings` until it starts, and then in `games` until it ends.
 pub type Lobby {
@@ -141,8 +146,12 @@ pub fn new(round_time: Duration) -> SharedState<Lobby> {
 
 // Returns false if the name is taken.
 pub fn Lobby.arrive(edit self, player: Name) -> Bool {
+  claim if result {
+    any Clock.monotonic returned now { bytes_left(@visits.at(player).allowance, now) == 16_384 }
+  }
+
   if @visits.has(player) { return false }
-  @visits.put(player, Visit {})
+  @visits.put(player, Visit { allowance: Bucket.full(chatter_limit, Clock.monotonic()) })
   true
 }
 
@@ -186,20 +195,68 @@ fn Lobby.tell_all(edit self, edit tx: Tx, name: Str, message: Str) {
 }
 
 // Tells a game's people news that `sender` can make as often as they like: a remark, or who has
-// come or gone before the start. That can be faster than others read, so this skips those who are
-// far behind, who would otherwise be cut off.
-fn Lobby.announce(edit self, edit tx: Tx, name: Str, sender: Str, news: Str) {
+// come or gone before the start. That can be faster than others read, so they may miss it. If the
+// news makes the game someone's to start, it isn't counted against that `heir`.
+fn Lobby.announce(edit self, edit tx: Tx, name: Str, sender: Str, news: Str, heir: Text? = none) {
   claim crowds_out_nobody(old self, sender, self)
-  claim offers_just(old self, (old self).people_in(name), sender, news, self)
+  claim any Clock.monotonic returned now {
+    offers_just(old self, (old self).people_in(name), sender, news, heir, now, self)
+  }
 
+  claim every other: Text {
+    (old self).people_in(name).has(other) or view_of(self, other) == view_of(old self, other)
+  }
+
+  now = Clock.monotonic()
   people = @people_in(name)
   for i, player in people {
     invariant crowds_out_nobody(old self, sender, self)
-    invariant offers_just(old self, people[..i], sender, news, self)
+    invariant offers_just(old self, people[..i], sender, news, heir, now, self)
 
-    has_room = @visits.at(player).outbox.text.size + news.size < max_outbox_size / 2
-    if has_room or player == sender { @tell(edit tx, player, news) }
+    if player == sender {
+      @tell(edit tx, player, news)
+    } else {
+      @offer(edit tx, player, news, is_counted: player != heir, now)
+    }
   }
+}
+
+// Tells a player someone else's news, unless they're far behind or it's beyond their allowance.
+fn Lobby.offer(
+  edit self,
+  edit tx: Tx,
+  player: Str,
+  news: Str,
+  is_counted: Bool,
+  now: MonotonicTime,
+) {
+  if @visits.at(player).outbox.text.size + news.size >= max_outbox_size / 2 { return }
+  if is_counted {
+    rest = after_spending(@visits.at(player).allowance, news, now) else return
+    @visits.at_to_edit(player).allowance = rest
+  }
+
+  @tell(edit tx, player, news)
+}
+
+// Returns none if the line, with its line feed, doesn't fit.
+fn after_spending(take allowance: Bucket, line: Str, now: MonotonicTime) -> Bucket? {
+  claim (result is not none) == (line.size + 1 <= bytes_left(old allowance, now))
+
+  // Every time that the clock can give is in range.
+  claim if result is some(rest) and (old allowance).is_in_time_range(rate_limit.micros_of(now)) {
+    bytes_left(rest, now) == bytes_left(old allowance, now) - (line.size + 1)
+  }
+
+  decision = allowance.try_take_many(
+    chatter_limit,
+    now,
+    line.size + 1,
+  ) catch rate_limit.NeverAllowed(_) {
+    return none
+  }
+
+  if decision is :allowed { allowance } else { none }
 }
 
 pub fn Lobby.has_output(self, player: Str) -> Bool { @visits.at(player).outbox != Outbox {} }
@@ -228,7 +285,9 @@ pub fn Lobby.obey(edit self, edit tx: Tx, player: Str, command: Command) {
   claim if succeeds and command is :submit(plan, _) { only_stores(old self, player, plan, self) }
 
   claim if command is :say(_) { only_talks(old self, player, self) }
-  claim if succeeds and command is :say(remark) { passes_on(old self, player, remark, self) }
+  claim if succeeds and command is :say(remark) {
+    any Clock.monotonic returned now { passes_on(old self, player, remark, now, self) }
+  }
 
   // Short of starting a game with me, nothing that a stranger types can get me cut off.
   claim if game_of(old self, player) is none and command is not :start {
@@ -372,7 +431,9 @@ fn Lobby.admit(edit self, player: Str, name: Str) -> Text {
   proved require not @games.has(name), @gatherings.has(name) or not is_robot(player)
 
   edit players = @gatherings.get_or_insert(name, [])
+  spec starter = first_person(players)
   players.push(player)
+  prove starter is none or first_person(players) == starter
   hint = if players.size < min_players {
     "Waiting for another player. Type add robot to play the computer."
   } else {
@@ -565,13 +626,10 @@ fn Lobby.withdraw(edit self, edit tx: Tx, player: Str, name: Str) {
     was_starter = starter_of(players) == player
     players.retain(other => other != player)
     if players.all(is_robot) { return @gatherings.remove(name) }
-    handover: Text = if was_starter {
-      " It's now {starter_of(players)}'s game to start."
-    } else {
-      ""
-    }
-
-    return @announce(edit tx, name, player, "{player} left.{handover}")
+    if not was_starter { return @announce(edit tx, name, player, "{player} left.") }
+    heir = starter_of(players)
+    news = "{player} left. It's now {heir}'s game to start."
+    return @announce(edit tx, name, player, news, heir)
   }
 
   @unseat(edit tx, player, name)

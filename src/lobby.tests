@@ -52,8 +52,75 @@ test "leaving out others' remarks keeps every other line" {
   expect without_others_remarks("", "bob") == ""
 }
 
+// Has a player type a line, and returns what Ann is sent.
+fn Lobby.ann_hears(edit self, player: Str, line: Str) -> Text {
+  var tx = Tx.for_test()
+  @obey(edit tx, player, commands.parse(line))
+  @take_outbox("ann").text
+}
+
+// Whether Ann is told a remark of Bob's that makes a line of this many bytes.
+fn Lobby.does_ann_hear(edit self, size: Int) -> Bool {
+  _ = @take_outbox("bob")
+  @ann_hears("bob", "say {"x".repeat(size - "bob says: \n".size)}").size == size
+}
+
+// Ann joins andes last, so her allowance is full.
+fn lobby_of(others: [Name]) -> Lobby {
+  var lobby = Lobby { round_time: 2m }
+  expect lobby.arrive("ann")
+  for player in others {
+    expect lobby.arrive(player)
+    _ = lobby.ann_hears(player, "join andes")
+  }
+
+  _ = lobby.ann_hears("ann", "join andes")
+  lobby
+}
+
+test "an allowance regains 100 bytes a second, up to 16,384, and a skipped line spends nothing" {
+  var lobby = lobby_of(["bob"])
+  for (pause, size) in [(0s, 16_384), (1s, 100), (2.5s, 250), (1h, 16_384)] {
+    _ = tasks.sleep(pause)
+    expect not lobby.does_ann_hear(size + 1) and lobby.does_ann_hear(size)
+  }
+
+  // Less than a byte is regained between these, and none of that is lost.
+  for ms in 1..=200 {
+    _ = tasks.sleep(1ms)
+    expect lobby.does_ann_hear(20) == (ms == 200)
+  }
+}
+
+test "others' comings and goings need my allowance, and joining again doesn't renew it" {
+  var lobby = lobby_of(["bob", "cat"])
+  expect lobby.does_ann_hear(16_384)
+  for line in ["leave", "join andes"] { expect lobby.ann_hears("ann", line) != "" }
+
+  // His leaving makes the game Cat's to start.
+  for line in ["add robot", "remove robot", "leave", "join andes"] {
+    expect lobby.ann_hears("bob", line) == ""
+  }
+}
+
+test "nothing but others' chatter is counted or skipped" {
+  var lobby = lobby_of(["cat"])
+  expect lobby.arrive("bob")
+  left = each(0, 1000)
+  spent = lobby.ann_hears("bob", "join andes").size
+  expect lobby.does_ann_hear(16_384 - spent - left)
+  expect lobby.ann_hears("cat", "leave") == "cat left. It's now ann's game to start.\n"
+  for line in ["say hi", "add robot", "remove robot", "help", "start", "go, go, go"] {
+    expect lobby.ann_hears("ann", line) != ""
+  }
+
+  expect lobby.ann_hears("bob", "go, go, go").starts_with("bob is ready.\n\nRound 1 ran:")
+  expect lobby.does_ann_hear(1000) == (left == 1000)
+  expect lobby.ann_hears("bob", "leave").starts_with("bob left, and their engine is off the line.")
+}
+
 type Rival = bob | cat | eve
-type Deed = typed(Command) | reconnect
+type Deed = typed(Command) | send_orders | reconnect  // No Command is drawn with a Plan.
 type Deeds = List<Deed> where it.size <= 6
 type Seconds = Int where 1 <= it <= 150
 
@@ -61,22 +128,21 @@ type Seconds = Int where 1 <= it <= 150
 data Flood { rival: Rival, deeds: Deeds, seconds: Seconds }
 type Floods = List<Flood> where it.size <= 4
 
-// Whatever game a rival asks for, it's Ann's.
-fn Lobby.suffer(edit self, rival: Rival, deed: Deed) {
+// Whatever game is asked for, it's Ann's. A command may be refused.
+fn Lobby.act(edit self, player: Name, deed: Deed) {
   var tx = Tx.for_test()
-  match deed {
-    :typed(command) => {
-      @obey(
-        edit tx,
-        rival.name,
-        if command is :join(_) { :join("andes") } else { command },
-      ) catch _ {}
-    }
+  command: Command = match deed {
+    :typed(:join(_)) => :join("andes")
+    :typed(other) => other
+    :send_orders => :submit([:wait, :wait, :wait], none)
     :reconnect => {
-      @depart(edit tx, rival.name)
-      expect @arrive(rival.name)
+      @depart(edit tx, player)
+      expect @arrive(player)
+      return
     }
   }
+
+  @obey(edit tx, player, command) catch Refusal(_) {}
 }
 
 test "whatever others do, if I read 1 KB a second, I'm never 30 seconds behind" (floods: Floods) {
@@ -87,7 +153,7 @@ test "whatever others do, if I read 1 KB a second, I'm never 30 seconds behind" 
   for flood in floods {
     for _ in 0..flood.seconds {
       loop {
-        for deed in flood.deeds { lobby.suffer(flood.rival, deed) }
+        for deed in flood.deeds { lobby.act(flood.rival.name, deed) }
         outbox = lobby.take_outbox("ann")
         unread += outbox.text.size
         expect unread < 30_000 and not outbox.has_overflowed
@@ -96,6 +162,7 @@ test "whatever others do, if I read 1 KB a second, I'm never 30 seconds behind" 
 
       _ = tasks.sleep(1s)
       unread = max(unread - 1000, 0)
+      if unread == 0 { lobby.act("ann", :send_orders) }
       lobby.play_if_overdue(edit tx, "andes", Clock.monotonic())
     }
   }

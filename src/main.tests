@@ -820,8 +820,9 @@ test "help explains every order, how to name a round, robots and remarks" with s
 
 test "a player who stops reading is cut off, and doesn't hold up the others" with scenarios {
   with_server(() => {
-    for player in ["ann", "bob"] { sign_in(player) }
-    _ = send("ann", "join andes")
+    sign_in("bob")
+    ann = net.connect("127.0.0.1", 8090)
+    ann.add("ann\njoin andes\n{"help\n".repeat(100)}".bytes)
     for _ in 0..20 { _ = send("bob", "join andes\nleave\n".repeat(100)) }
     expect send("bob", "games") == "andes: ann\n"
 
@@ -829,7 +830,7 @@ test "a player who stops reading is cut off, and doesn't hold up the others" wit
     expect send("bob", "games") == "andes: ann\n"
     wait(10s)
     expect send("bob", "games").starts_with("No game is waiting")
-    expect write_bytes("ann", "", 1s).is_closed()
+    expect tasks.limit_waits(1s, () => Net.wait_for_close(ann)) is :closed
   })
 }
 
@@ -878,6 +879,7 @@ test "a stranger who keeps coming and going can't get a waiting player cut off" 
       expect not write_bytes("ann", "", 1s).is_closed()
     }
 
+    wait(1s)  // Her allowance regains enough for one more notice.
     _ = send("bob", "join andes")
     expect receive("ann").starts_with("bob joined andes, which now has ann, bob.")
     expect send("ann", "start").contains("Round 1 of 24: ann, then bob.")
@@ -1357,6 +1359,46 @@ test "a flood doesn't keep a slow reader from playing every round" with scenario
         }
       },
     )
+  })
+}
+
+// Bob joins andes, and then Ann does. He says 200 lines of 256 bytes, and then types `ending`.
+// Returns the lines.
+fn talk_too_much(ending: Str) -> List<Text> {
+  for player in ["bob", "ann"] { _ = send(player, "{player}\njoin andes") }
+  _ = receive("bob")
+  texts = List.filled_by(200, i => "{i}".pad_end(245, 'x'))
+  remarks = texts.map(text => "bob says: {text}\n")
+  expect send("bob", texts.map(text => "say {text}\n").join("") + ending)
+    .starts_with(remarks.join(""))
+  remarks
+}
+
+test "I'm told only as many of others' remarks as my allowance has room for" with scenarios {
+  with_server(() => {
+    remarks = talk_too_much("")
+    expect receive("ann") == remarks[..64].join("")
+    expect send("ann", "say enough") == "ann says: enough\n"
+    expect receive("bob") == "ann says: enough\n"
+    wait(3s)
+    expect send("bob", "say sorry") == "bob says: sorry\n"
+    wait(5m)
+    expect receive("ann") == "bob says: sorry\n"
+  })
+}
+
+test "with my allowance spent, I'm still told that the game is mine to start" with scenarios {
+  ending = each("leave", "quit")
+  with_server(() => {
+    remarks = talk_too_much(ending)
+    expect receive("ann") == remarks[..64].join("") + "bob left. It's now ann's game to start.\n"
+  })
+}
+
+test "with my allowance spent, I'm still told the whole opening of the game" with scenarios {
+  with_server(() => {
+    remarks = talk_too_much("start")
+    expect receive("ann") == remarks[..64].join("") + send("bob", "map")
   })
 }
 

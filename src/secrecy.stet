@@ -3,7 +3,7 @@
 part of lobby
 
 // All that the lobby holds for one player's connection.
-pub spec data View { text: List<u8>, has_overflowed: Bool, game_name: Text? }
+pub spec data View { text: List<u8>, has_overflowed: Bool, game_name: Text?, allowance: Bucket }
 
 pub spec fn view_of(lobby: Lobby, player: Str) -> View? {
   visit = try lobby.visits.get(player)
@@ -11,6 +11,7 @@ pub spec fn view_of(lobby: Lobby, player: Str) -> View? {
     text: visit.outbox.text.bytes,
     has_overflowed: visit.outbox.has_overflowed,
     game_name: visit.game_name,
+    allowance: visit.allowance,
   }
 }
 

@@ -59,6 +59,7 @@ fn main() {
     }
   }
 
+  _ = tasks.sleep(200ms)  // Her allowance regains enough for one short remark.
   bob.add("say Sorry\n".bytes)
   _ = read_until(ann, "bob says: Sorry\n")
   _ = exec.stop(server, :term, 10s)
