@@ -1,6 +1,7 @@
 # Notes
 
 ## Open questions about the spec
+- The allowance never skips the notice that makes a game yours to start, but someone who is far behind misses others' comings and goings. Should they get that notice all the same? For now they miss it, though they can still start the game.
 - Unicode's line and paragraph separators (U+2028 and U+2029), and its marks that change the direction of text, aren't among the ticket's control characters. Should a remark that has one be refused? For now, it's passed on.
 
 ## Rules that must always hold
@@ -65,5 +66,5 @@
 - `games` lists the first 20 games that have room, by name.
 - The allowance for chatter, which README.md gives, lasts as long as the connection. Joining another game doesn't renew it. The notice that names a new starter is free for that person, and is chatter for the rest.
 - A player who has 32 KB of messages waiting isn't told what others say, or who joins or leaves their game before it starts, even if that makes it theirs to start. Their own remark, join, `add robot` or `remove robot` is always answered.
-- Nor is a player told what others say while their client has yet to accept 64 KB of what has already been sent.
+- Nor is a player told those things while their client has yet to accept 64 KB of what has already been sent. Chatter that's missed in that way still spends their allowance.
 - A player is disconnected if over 64 KB of messages are waiting, or if their client stops accepting them for a minute.

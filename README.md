@@ -56,7 +56,7 @@ Type `say I'll back out`, and each person in your game, you included, is told `a
 - Each line of chatter spends its bytes, line feed included. A line that doesn't fit is skipped whole, for you alone, and spends nothing.
 - Nothing else is counted or skipped by the allowance. Nor is the notice that makes a game yours to start.
 
-Someone who has fallen tens of kilobytes behind in reading also misses other people's remarks until they catch up. They still get every round's report.
+Someone who has fallen tens of kilobytes behind in reading also misses chatter until they catch up, and even that notice. They still get every round's report.
 
 Nobody is told of anything that's missed, and no command is refused for coming too often.
 

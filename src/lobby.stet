@@ -30,7 +30,21 @@ fn is_name(text: Str) -> Bool {
 }
 
 // If `has_overflowed` is set, the player has stopped reading, and is disconnected after `text`.
-pub data Outbox { text: Text = "", has_overflowed: Bool = false }
+pub data Outbox {
+  text: Text = "",
+  has_overflowed: Bool = false,
+  chatter: List<(Size, Size)> = [],  // where each line of others' chatter starts and ends in `text`
+}
+
+pub fn Outbox.without_chatter(self) -> Text {
+  var kept = "", from = 0
+  for (start, end) in @chatter {
+    kept.add(@text[from..start])
+    from = end
+  }
+
+  kept + @text[from..]
+}
 
 data Visit { allowance: Bucket, outbox: Outbox = Outbox {}, game_name: Text? = none }
 
@@ -216,27 +230,28 @@ fn Lobby.announce(edit self, edit tx: Tx, name: Str, sender: Str, news: Str, hei
     if player == sender {
       @tell(edit tx, player, news)
     } else {
-      @offer(edit tx, player, news, is_counted: player != heir, now)
+      @offer(edit tx, player, news, is_heir: player == heir, now)
     }
   }
 }
 
 // Tells a player someone else's news, unless they're far behind or it's beyond their allowance.
-fn Lobby.offer(
-  edit self,
-  edit tx: Tx,
-  player: Str,
-  news: Str,
-  is_counted: Bool,
-  now: MonotonicTime,
-) {
-  if @visits.at(player).outbox.text.size + news.size >= max_outbox_size / 2 { return }
-  if is_counted {
+fn Lobby.offer(edit self, edit tx: Tx, player: Str, news: Str, is_heir: Bool, now: MonotonicTime) {
+  claim every other: Text {
+    times = if other == player { 1 } else { 0 }
+    view_of(self, other) == offered(view_of(old self, other), news, is_heir, now, times)
+  }
+
+  waiting = @visits.at(player).outbox.text.size
+  if waiting + news.size >= max_outbox_size / 2 { return }
+  if not is_heir {
     rest = after_spending(@visits.at(player).allowance, news, now) else return
     @visits.at_to_edit(player).allowance = rest
   }
 
   @tell(edit tx, player, news)
+  edit outbox = @visits.at_to_edit(player).outbox
+  outbox.chatter.push((waiting, outbox.text.size))
 }
 
 // Returns none if the line, with its line feed, doesn't fit.
@@ -518,14 +533,6 @@ fn remark_notice(speaker: Str, remark: Remark) -> Text {
   }
 
   "{speaker} says: {remark}"
-}
-
-// No line but a remark has "says:" for its second word.
-pub fn without_others_remarks(messages: Str, player: Str) -> Text {
-  messages.lines()
-    .filter(line => line.words().get(1) != "says:" or line.words().first() == player)
-    .map(line => "{line}\n")
-    .join("")
 }
 
 fn Lobby.play_round(edit self, edit tx: Tx, name: Str) {

@@ -27,7 +27,7 @@ test "news of a gathering fills at most half an outbox, but my own join is alway
 }
 
 // All that a player is sent in a short game. His rival's name, and the game's, is "says".
-fn bobs_messages(does_rival_speak: Bool) -> Text {
+fn bobs_messages(does_rival_speak: Bool) -> Outbox {
   var lobby = Lobby { round_time: 2m }, tx = Tx.for_test()
   expect lobby.arrive("says") and lobby.arrive("bob")
   with Random = FakeRandom {} {  // Each call gets the same wagons.
@@ -43,13 +43,13 @@ fn bobs_messages(does_rival_speak: Bool) -> Text {
   }
 
   lobby.depart(edit tx, "says")
-  lobby.take_outbox("bob").text
+  lobby.take_outbox("bob")
 }
 
 test "leaving out others' remarks keeps every other line" {
-  expect bobs_messages(true).contains("\nsays says: bob says: hi\nbob says: bob says: hi\n")
-  expect without_others_remarks(bobs_messages(true), "bob") == bobs_messages(false)
-  expect without_others_remarks("", "bob") == ""
+  expect bobs_messages(true).text.contains("\nsays says: bob says: hi\nbob says: bob says: hi\n")
+  expect bobs_messages(true).without_chatter() == bobs_messages(false).text
+  expect Outbox {}.without_chatter() == ""
 }
 
 // Has a player type a line, and returns what Ann is sent.
@@ -117,6 +117,22 @@ test "nothing but others' chatter is counted or skipped" {
   expect lobby.ann_hears("bob", "go, go, go").starts_with("bob is ready.\n\nRound 1 ran:")
   expect lobby.does_ann_hear(1000) == (left == 1000)
   expect lobby.ann_hears("bob", "leave").starts_with("bob left, and their engine is off the line.")
+}
+
+test "leaving out others' comings and goings keeps those that I cause" {
+  var lobby = lobby_of(["bob"]), tx = Tx.for_test()
+  for player in ["bob", "ann"] {
+    for line in ["add robot", "remove robot", "leave", "join andes"] {
+      lobby.obey(edit tx, player, commands.parse(line))
+    }
+  }
+
+  expect lobby.take_outbox("ann").without_chatter().lines() == [
+    "robot-1 joined andes, which now has ann, bob, robot-1. ann can type start to begin.",
+    "robot-1 left.",
+    "You left the game.",
+    "ann joined andes, which now has bob, ann. bob can type start to begin.",
+  ]
 }
 
 type Rival = bob | cat | eve

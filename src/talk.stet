@@ -4,11 +4,11 @@ import shared_state
 import tasks
 import server/listener
 import ./commands { Refusal }
-import ./lobby { Name, Shared }
+import ./lobby { Name, Outbox, Shared }
 import ./orders { UnknownOrder }
 
 const max_line_size = 256
-const max_backlog_for_remarks = 64 << 10
+const max_backlog_for_chatter = 64 << 10
 
 pub const options: listener.Options = listener.Options {
   shutdown_timeout: 4s,
@@ -36,7 +36,7 @@ pub fn handle_connection(edit connection: listener.Connection) {
   var is_line_refused = false  // whether what comes next is the rest of a line that's too long
   loop {
     outbox = shared_state.change(Shared, (state, _) => state.take_outbox(presence.player))
-    send_messages(edit connection, player, outbox.text)
+    send_messages(edit connection, outbox)
     if outbox.has_overflowed {
       return connection.send("You fell too far behind. Goodbye.\n")
     }
@@ -66,13 +66,13 @@ pub fn handle_connection(edit connection: listener.Connection) {
   }
 }
 
-// If other people's remarks filled the socket, a send would wait, with this player's orders unread,
-// and after a minute would cut them off. So remarks stop while the client has much left to accept.
-fn send_messages(edit connection: listener.Connection, player: Str, messages: Str) {
-  if Net.unacked_bytes(connection.socket) < max_backlog_for_remarks {
-    connection.send(messages)
+// If other people's chatter filled the socket, a send would wait, with this player's orders unread,
+// and after a minute would cut them off. So chatter stops while the client has much left to accept.
+fn send_messages(edit connection: listener.Connection, outbox: Outbox) {
+  if Net.unacked_bytes(connection.socket) < max_backlog_for_chatter {
+    connection.send(outbox.text)
   } else {
-    connection.send(lobby.without_others_remarks(messages, player))
+    connection.send(outbox.without_chatter())
   }
 }
 

@@ -1,5 +1,6 @@
 // On the built server, floods a player who isn't keeping up with the largest remarks that there
-// are, and checks that her orders still count, and that she gets every report.
+// are, and checks that her orders still count, and that she gets every report. Then it checks what
+// someone misses while their socket is backed up.
 import exec
 import net
 import settings
@@ -15,6 +16,30 @@ fn read_until(client: net.Conn, wanted: Str) -> List<u8> {
   }
 
   received
+}
+
+fn check_far_behind(port: net.Port) {
+  cat = net.connect("127.0.0.1", port)
+  dan = net.connect("127.0.0.1", port)
+  cat.add("cat\njoin alps\n".bytes)
+  _ = read_until(cat, "cat joined")
+  dan.add("dan\njoin alps\n".bytes)
+  _ = read_until(cat, "dan joined")
+
+  // Cat's own commands put her far behind, and leave her allowance nearly full.
+  cat.add("{"help\n".repeat(200)}say Busy\n".bytes)
+  _ = read_until(dan, "cat says: Busy\n")
+  dan.add("leave\njoin alps\nsay Hello\n".bytes)
+  _ = read_until(dan, "dan says: Hello\n")
+  cat.add("add robot\n".bytes)
+  _ = read_until(dan, "robot-1 joined")
+  if not read_until(cat, "robot-1 joined").contains("cat says: Busy\nrobot-1 joined") {
+    panic("Cat was sent chatter while she was far behind")
+  }
+
+  _ = tasks.sleep(500ms)  // Her system tells the server that she has caught up.
+  dan.add("leave\n".bytes)
+  _ = read_until(cat, "dan left.\n")
 }
 
 fn main() {
@@ -62,5 +87,7 @@ fn main() {
   _ = tasks.sleep(200ms)  // Her allowance regains enough for one short remark.
   bob.add("say Sorry\n".bytes)
   _ = read_until(ann, "bob says: Sorry\n")
+
+  check_far_behind(port)
   _ = exec.stop(server, :term, 10s)
 }
