@@ -1069,6 +1069,20 @@ test "a robot is paid, and beats a person who only waits" with scenarios {
   })
 }
 
+test "a robot in a dead end backs away from my train" with scenarios {
+  with_server(() => {
+    _ = send("ann", "ann\njoin andes\nadd robot\nadd robot")
+    _ = send("bob", "bob\njoin andes")
+    _ = send("ann", "start\ngo, switch, go 11")
+    expect send("bob", "go, switch, go 9").contains("+<c]=[2] --- ---|")
+
+    _ = send("ann", "go, switch, wait")
+    expect send("bob", "wait, wait, wait").contains("+--- [c]=[2> ---|")
+    _ = send("ann", "go, switch, wait")
+    expect send("bob", "wait, wait, wait").contains("  ann: go - ran 1,")
+  })
+}
+
 // The robots' orders in round 3, if that's when Ann types these lines.
 fn robots_orders_after(lines: Str) -> List<Text> {
   var heard = ""
