@@ -188,3 +188,85 @@ test "at the points, a robot notices a train on either lane, whichever it took l
   railway.obey(1, "go, switch, {each("go 5", "siding 5")}")
   expect Trial { railway, engine: 1 }.touches_train()
 }
+
+// Lines on which trains start on neighboring slopes, and keep running into each other.
+fn jammed_lines(seed: u64) -> List<Railway> {
+  var rng = random.new(seed), railway = Railway(), lines = List<Railway>()
+  count = rng.between(2, 4)
+  lowest = rng.between(0, 5 - count)
+  for i in 0..count {
+    railway.add_train(i + 1, Slope.all[lowest + i], Slope.all[rng.below(5)], 20)
+  }
+
+  for slope in rng.sample(Slope.all, 4) { railway.add_wagon(slope, Slope.all[rng.below(5)], 20) }
+
+  for _ in 0..60 {
+    run = "{["go", "siding"][rng.below(2)]} {rng.between(1, 13)}"
+    moves: List<Text> = [
+      run,
+      "reverse, {run}",
+      "go, switch, {run}",
+      "go, switch, {run}",
+      "go, switch, go",
+      "siding, collect front, {run}",
+      "drop rear, {run}",
+    ]
+    railway.obey(rng.between(1, count), moves[rng.below(moves.size)])
+    lines.push(railway)
+  }
+
+  lines
+}
+
+// Whether either train would halt the other at once, however it faced and the points were set.
+fn are_touching(railway: Railway, one: Engine, other: Engine) -> Bool {
+  [(one, other), (other, one)].any(((mover, blocker)) => {
+    [Order.go(1), :siding(1)].any(run => {
+      var turned = copy railway
+      [Order.wait, :change_ends, :change_slope].any(turn => {
+        _ = turned.carry_out(mover, turn)
+        var tried = copy turned
+        tried.carry_out(mover, run) == :ran(0, :train(blocker))
+      })
+    })
+  })
+}
+
+fn is_clear_of_trains(railway: Railway, engine: Engine) -> Bool {
+  railway.trains.all((other, _) => not are_touching(railway, engine, other))
+}
+
+// The slow and obvious search, of every order from every position that's reached.
+fn can_reach_in_three(
+  railway: Railway,
+  engine: Engine,
+  is_goal: fn(Railway, Engine) -> Bool,
+) -> Bool {
+  var reached: List<Railway> = [railway]
+  for _ in 0..3 {
+    var next = Map<(Train, List<Place>), Railway>()
+    for earlier in reached {
+      for order in every_order() {
+        var later = earlier
+        _ = later.carry_out(engine, order)
+        next[(later.trains[engine], later.loose.keys())] = later
+      }
+    }
+
+    reached = next.values()
+  }
+
+  reached.any(later => is_goal(later, engine))
+}
+
+test "a robot never waits against a train when it could get clear" (seed: u64) {
+  set_time_limit(120s)
+  for line in jammed_lines(seed) {
+    for engine, _ in line.trains {
+      var railway = copy line
+      if railway.drive(engine).ends_with("wait") and not is_clear_of_trains(railway, engine) {
+        expect not can_reach_in_three(railway, engine, is_clear_of_trains)
+      }
+    }
+  }
+}
