@@ -23,6 +23,7 @@
 16. Speaking changes nobody's orders, readiness, deadline or missed rounds.
 17. A remark is always one line that begins with its speaker's name and "says:".
 18. If I read at least 1 KB a second, nothing that others type can get me disconnected, or make me see a round too late to play it in the usual two minutes.
+19. A robot with no fare in reach never just waits against my train when it could back clear.
 
 ## Other rules
 - A player is a person or a robot. The rules about connections, commands and missed rounds are for people.
@@ -37,6 +38,7 @@
 - A robot chooses its orders as the round opens, from the board alone. It keeps them even if someone then leaves.
 - If some three orders would deliver a wagon with nobody else moving, a robot's orders would too. Otherwise it works toward a fare, which it picks by its pay and the orders that it takes.
 - If trains block every fare, or a robot's search is too short to find the way to one, it pulls into a village where it can be passed, and waits there. If it can't, it backs away from any train that it touches. It may leave a wagon standing to do either.
+- A train touches a robot's if it's on a length next to any of the robot's vehicles. That includes either slope of a dead end, and either track of a village, however the points are set.
 - Beside one person who joined first and only waits, over a hundred games, a lone robot averages at least 180 soles, and three robots at least 85 each.
 - With a hundred games of one person and three robots being played at once, every reply comes within two seconds.
 - A game that starts with one person has no deadlines and no missed rounds, and its headings end "Take your time." One that starts with two or more people keeps its clock, whoever leaves.

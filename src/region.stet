@@ -17,7 +17,7 @@ pub fn Region.new(railway: Railway, engine: Engine) -> Region {
 }
 
 // The next length each way, on each route through this one.
-fn neighbors(place: Place) -> List<Place> {
+pub fn neighbors(place: Place) -> List<Place> {
   var all = List<Place>()
   for slope in Slope.all {
     for lane in Lane.all {

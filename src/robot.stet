@@ -2,7 +2,7 @@
 // orders on copies of that, as a person does with `try`.
 import ./orders { End, Order, Plan, orders_per_round }
 import ./railway { Engine, Outcome, Railway }
-import ./region { Region }
+import ./region { Region, neighbors }
 import ./track { Lane, Place, Side, Slope, village_columns }
 import ./train { Train, Wagon }
 
@@ -175,12 +175,12 @@ fn Trial.can_be_passed(self) -> Bool {
   is_in_village and is_other_lane_free and not @touches_train()
 }
 
-// At a village's points, the other train may be on either lane.
+// At the points of a village or a dead end, the other train may be on either track.
 fn Trial.touches_train(self) -> Bool {
   train = @train()
-  for lane in Lane.all.filter(lane => train.may_take(lane)) {
-    for side in Side.all {
-      if @railway.obstacle_at(train.place_beyond(side, lane, 1)) is some(:train(_)) { return true }
+  for i in 0..train.vehicles.size {
+    for place in neighbors(train.place_of(i)) {
+      if @railway.obstacle_at(place) is some(:train(other)) and other != @engine { return true }
     }
   }
 
