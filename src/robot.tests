@@ -270,3 +270,16 @@ test "a robot never waits against a train when it could get clear" (seed: u64) {
     }
   }
 }
+
+test "a robot that has given way moves again when a wagon appears beside it" {
+  var railway = Railway()
+  railway.add_train(1, :belen, :chicla, 20)
+  railway.add_train(2, :dorada, :chicla, 20)
+  railway.obey(1, "go, switch, go 2")
+  railway.obey(2, "go, switch, go 8, drop front")
+  expect railway.drive(2) == "wait, wait, wait"
+
+  railway.add_wagon(:chicla, :arani, 30)
+  expect railway.drive(2) == "go 2, reverse, siding 1"
+  expect railway.carry_out(1, :go(none)) is :ran(_, some(:buffers))
+}
