@@ -1,7 +1,7 @@
 import random
 import tasks
 import ./game { Game }
-import ./track { Slope }
+import ./track { Slope, Track }
 
 fn Railway.obey(edit self, engine: Engine, line: Str) {
   for order in orders.parse(line) { _ = @carry_out(engine, order) }
@@ -282,4 +282,53 @@ test "a robot that has given way moves again when a wagon appears beside it" {
   railway.add_wagon(:chicla, :arani, 30)
   expect railway.drive(2) == "go 2, reverse, siding 1"
   expect railway.carry_out(1, :go(none)) is :ran(_, some(:buffers))
+}
+
+// The other track of the village that all of a train is in, if it is.
+fn track_beside(train: Train) -> List<Place>? {
+  if train.columns().first < 8 or train.columns().last > 10 { return none }
+  other: Track = if train.place_of(0).track is :main(_) {
+    :siding(train.slope)
+  } else {
+    :main(train.slope)
+  }
+
+  [8, 9, 10].map(column => Place { track: other, column })
+}
+
+fn is_out_of_the_way(railway: Railway, engine: Engine) -> Bool {
+  beside = track_beside(railway.trains[engine]) else return false
+  beside.all(place => railway.obstacle_at(place) is none) and is_clear_of_trains(railway, engine)
+}
+
+// Unless the robot is after a fare, its orders get it out of the way if any three would.
+fn expect_to_give_way(take railway: Railway, engine: Engine) {
+  start = Trial { railway, engine }
+  if (quickest_delivery(start, 3) else route_to_fare(start)) is not none { return }
+  _ = railway.drive(engine)
+  expect is_out_of_the_way(railway, engine)
+    or not can_reach_in_three(start.railway, engine, is_out_of_the_way)
+}
+
+test "a robot that gives way leaves a track empty, if any three orders would" (seed: u64) {
+  set_time_limit(120s)
+  for line in jammed_lines(seed) {
+    for engine, _ in line.trains { expect_to_give_way(line, engine) }
+  }
+}
+
+test "in 300 games, a robot makes room for a person who waits at the foot of Chicla's slope" {
+  set_time_limit(120s)
+  for seed in 0..300 {
+    var game = Game(["ann", "robot-1"], u64(seed))
+    while not game.is_over() {
+      expect_to_give_way(game.railway, 2)
+      game.submit_for_robots()
+      game.submit(
+        "ann",
+        if game.round == 1 { [:go(none), :change_slope, :go(2)] } else { [:wait, :wait, :wait] },
+      )
+      _ = game.play_round()
+    }
+  }
 }
