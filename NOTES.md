@@ -37,7 +37,8 @@
 - A robot counts toward the least of two players and the most of four. It gets its engine, moves first, is paid and wins as a person does. It's never the starter, announced as ready or put out.
 - A robot chooses its orders as the round opens, from the board alone. It keeps them even if someone then leaves.
 - If some three orders would deliver a wagon with nobody else moving, a robot's orders would too. Otherwise it works toward a fare, which it picks by its pay and the orders that it takes.
-- If trains block every fare, or a robot's search is too short to find the way to one, it pulls into a village where it can be passed, and waits there. If it can't, it backs away from any train that it touches. It may leave a wagon standing to do either.
+- If trains block every fare, or a robot's search is too short to find the way to one, it gives way. It waits in a village whose other track is empty, touching no train, and moves again if a wagon appears on that track. If any three orders would reach such a place, its orders do.
+- If it finds no such place, it pulls into a village beside loose wagons, or failing that, backs away from any train that it touches. It may couple a wagon, or leave one standing, to give way.
 - A train touches a robot's if it's on a length next to any of the robot's vehicles. That includes either slope of a dead end, and either track of a village, however the points are set.
 - Beside one person who joined first and only waits, over a hundred games, a lone robot averages at least 180 soles, and three robots at least 85 each.
 - With a hundred games of one person and three robots being played at once, every reply comes within two seconds.

@@ -64,14 +64,14 @@ Nobody is told of anything that's missed, and no command is refused for coming t
 
 Before the start, whoever can start the game may type `add robot`, which seats robot-1, then robot-2, then robot-3. `remove robot` takes out the one added last. A robot plays by the same rules as you, and can win. It chooses its orders from the board as each round opens, so no round waits for it, and it never sees yours. A game ends with no result when its last person goes.
 
-If some three orders would deliver a wagon, a robot gives such orders. Otherwise it heads for the fare that best repays the trip, as if other trains will stand still. If they block every fare, it pulls into a village to let them by.
+If some three orders would deliver a wagon, a robot gives such orders. Otherwise it heads for the fare that best repays the trip, as if other trains will stand still. If they block every fare, it pulls into a village whose other track is empty, to let them by, and moves again if a wagon appears there. It never misses such a place within three orders. If it finds none, it pulls in beside a loose wagon, or else backs away from any train that it touches.
 
 These are its average earnings in soles, beside one person who joined first and only waits:
 
 | | Over the tests' 100 games | Over 10,000 games | Required |
 |-|-|-|-|
 | A lone robot | 222 | 221 | 180 |
-| Three robots | 104, 115 and 98 | 104, 110 and 101 | 85 each |
+| Three robots | 113, 109 and 104 | 105, 110 and 107 | 85 each |
 
 With a hundred games of three robots being played at once, the slowest reply took about 0.1 seconds. To keep it so, a robot's search is limited, and can miss a fare that takes a lot of shunting. Robots can also keep getting in each other's way: about 2 in 100 of those three-robot games had ten rounds in a row with no delivery.
 

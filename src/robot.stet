@@ -3,7 +3,7 @@
 import ./orders { End, Order, Plan, orders_per_round }
 import ./railway { Engine, Outcome, Railway }
 import ./region { Region, neighbors }
-import ./track { Lane, Place, Side, Slope, village_columns }
+import ./track { Lane, Place, Side, Slope, place_at, village_columns }
 import ./train { Train, Wagon }
 
 // What a robot reckons that an order is worth, when it weighs a higher fare against a longer route.
@@ -67,13 +67,15 @@ fn delivery_after(trial: Trial, count: Size) -> List<Order>? {
     return trial.route + [Order.drop(try deliverable_end(trial.train()))]
   }
 
-  for order in trial.next_orders(clear => List.filled_by(clear, i => i + 1)) {
+  for order in trial.next_orders(every_distance) {
     // allow(deep-input): `count` is less than the number of orders in a round.
     if delivery_after(trial.then([order]), count - 1) is some(route) { return route }
   }
 
   none
 }
+
+fn every_distance(clear: Size) -> List<Int> { List.filled_by(clear, i => i + 1) }
 
 fn deliverable_end(train: Train) -> End? {
   End.all.first_where(end => {
@@ -100,12 +102,30 @@ fn route_to_fare(start: Trial) -> List<Order>? {
   none
 }
 
-// With no fare in reach, a robot pulls into a village, where others can pass it. Failing that, it
-// backs away from any train that it touches. Then it waits.
+// With no fare in reach, a robot pulls into a village whose other track is empty, or else one where
+// it holds only loose wagons. Failing that, it backs away from any train that it touches. Then it
+// waits.
 fn give_way(start: Trial) -> List<Order> {
-  route =
-    park(start, Trial.can_be_passed) else park(start, trial => not trial.touches_train()) else []
+  route = nearby_passing_place(start, orders_per_round)?.route
+    else park(start, Trial.can_be_passed)
+    else park(start, Trial.has_pulled_in)
+    else park(start, trial => not trial.touches_train())
+    else []
   route + List.filled(orders_per_round, Order.wait)
+}
+
+// The easiest way to let trains by, if there's one of at most `count` more orders. Unlike `park`,
+// this misses none.
+fn nearby_passing_place(trial: Trial, count: Size) -> Trial? {
+  decreases count
+
+  if trial.can_be_passed() { return trial }
+  if count == 0 { return none }
+
+  // allow(deep-input): `count` is at most the number of orders in a round.
+  trial.next_orders(every_distance)
+    .filter_map(order => nearby_passing_place(trial.then([order]), count - 1))
+    .min_by(found => found.effort())
 }
 
 fn park(start: Trial, is_good_place: fn(Trial) -> Bool) -> List<Order>? {
@@ -167,12 +187,20 @@ fn distances_to_park(train: Train, clear: Size) -> List<Int> {
 }
 
 // Whether the train is all on one lane of a village, with no train touching it or on the other.
-fn Trial.can_be_passed(self) -> Bool {
+fn Trial.has_pulled_in(self) -> Bool {
   train = @train()
   is_in_village = Side.all.all(side => village_columns.has(train.columns().end(side)))
   is_other_lane_free =
     @railway.trains.all((_, other) => other.slope != train.slope or other.may_take(train.lane))
   is_in_village and is_other_lane_free and not @touches_train()
+}
+
+// Whether the train has pulled in, and no loose wagon is on the village's other lane either.
+fn Trial.can_be_passed(self) -> Bool {
+  train = @train()
+  @has_pulled_in() and @railway.loose.all((place, _) => {
+    place.village() != train.slope or place == place_at(train.slope, train.lane, place.column)
+  })
 }
 
 // At the points of a village or a dead end, the other train may be on either track.
