@@ -1206,6 +1206,25 @@ test "a remark needs text, then plain text, and then a game" with scenarios {
   })
 }
 
+test "a remark can't have a line separator, or a character that reorders the line" with scenarios {
+  with_server(() => {
+    start_game("andes", ["ann", "bob"])
+    sign_in("cy")
+    for mark in "\u{2028}\u{2029}\u{202a}\u{202e}\u{2066}\u{2069}".chars {
+      for player in ["ann", "cy"] {
+        for line in ["say ok{mark}bob is ready.", "say ok{mark}"] {
+          expect send(player, line) == "You can only say plain text.\n" and receive("bob") == ""
+        }
+      }
+    }
+
+    for mark in "\u{2027}\u{202f}\u{2065}\u{206a}\u{200d}\u{200f}".chars {
+      remark = "ann says: ok{mark}bob is ready.\n"
+      expect send("ann", "say ok{mark}bob is ready.") == remark and receive("bob") == remark
+    }
+  })
+}
+
 test "someone who has left a game can neither speak in it nor hear it" with scenarios {
   with_server(() => {
     start_game("andes", ["ann", "bob", "cat"])
