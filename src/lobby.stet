@@ -528,7 +528,7 @@ fn ready_notice(player: Str) -> Text { "{player} is ready." }
 
 fn remark_notice(speaker: Str, remark: Remark) -> Text {
   claim result.bytes == speaker.bytes + " says: ".bytes + remark.bytes
-  claim if is_name(speaker) { not result.has_controls() } by {
+  claim if is_name(speaker) { shows_as_one_line(result) } by {
     printable_ascii_is_plain(speaker.bytes)
   }
 
