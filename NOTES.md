@@ -2,7 +2,6 @@
 
 ## Open questions about the spec
 - The allowance never skips the notice that makes a game yours to start, but someone who is far behind misses others' comings and goings. Should they get that notice all the same? For now they miss it, though they can still start the game.
-- Unicode's line and paragraph separators (U+2028 and U+2029), and its marks that change the direction of text, aren't among the ticket's control characters. Should a remark that has one be refused? For now, it's passed on.
 
 ## Rules that must always hold
 1. No two vehicles ever share a length of track, and no train passes through anything.
@@ -65,7 +64,7 @@
 - A line whose first word is `say`, in any case, is a remark. The rest, less the white space at its ends, is passed on as typed, with U+FFFD for bytes that aren't UTF-8. No part of it is obeyed.
 - White space, in a remark as in any line, is a space, a tab, a carriage return or a form feed. Any other space, such as a no-break one, is text.
 - Unless they miss it as chatter, each person in the speaker's game, the speaker included, is told a remark at once, before or after the start, and in the same order as other news. It isn't kept for those who join later. Robots neither speak nor listen.
-- A remark is refused for the first of these that applies: no text, a control character in the text (U+0000 to U+001F, or U+007F to U+009F), and being in no game.
+- A remark is refused for the first of these that applies: no text, a character that isn't plain text (U+0000 to U+001F, U+007F to U+009F, U+2028 to U+202E, or U+2066 to U+2069), and being in no game.
 - `games` lists the first 20 games that have room, by name.
 - The allowance for chatter, which README.md gives, lasts as long as the connection. Joining another game doesn't renew it. The notice that names a new starter is free for that person, and is chatter for the rest.
 - A player who has 32 KB of messages waiting isn't told what others say, or who joins or leaves their game before it starts, even if that makes it theirs to start. Their own remark, join, `add robot` or `remove robot` is always answered.

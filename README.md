@@ -47,7 +47,7 @@ You can replace your orders until the round runs. The server can't tell which ro
 
 ## Talking
 
-Type `say I'll back out`, and each person in your game, you included, is told `ann says: I'll back out`. That works before and after the start, and as often as you like. The text is passed on as you typed it, but can't have control characters, and the whole line may have 256 bytes. Talking isn't sending orders, so if you only talk, you still miss the round.
+Type `say I'll back out`, and each person in your game, you included, is told `ann says: I'll back out`. That works before and after the start, and as often as you like. The text is passed on as you typed it, and the whole line may have 256 bytes. It can't have control characters, or those that break or reorder a line (U+2028 to U+202E, and U+2066 to U+2069). Talking isn't sending orders, so if you only talk, you still miss the round.
 
 ### The limit on chatter
 
@@ -130,7 +130,7 @@ It's only tested that nothing else in the server gives your orders away. The tes
 **Of remarks,** it's proved that:
 - A remark is queued for nobody outside the speaker's game. It's queued for each person in that game, except a listener whose queue would then hold over 32 KB.
 - Speaking doesn't change anyone's orders, readiness, deadline or count of missed rounds, or anything else in a game. It can't overflow anyone else's queue.
-- A remark is the speaker's name, "says:" and the text, on one line. It has no control character, so long as the name is letters and digits.
+- A remark is the speaker's name, "says:" and the text, on one line. It has no control character, and none from U+2028 to U+202E or U+2066 to U+2069, so long as the name is letters and digits.
 
 Reading the text that was typed is only tested, as is the order in which people see remarks and other news.
 

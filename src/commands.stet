@@ -6,7 +6,15 @@ import ./orders { Order, Plan }
 pub type Round = Int where 1 <= it <= round_count
 
 // Others see a remark, so it can't hold anything that could begin a line or redraw their screen.
-pub type Remark = Text where not it.is_empty() and not it.has_controls()
+pub type Remark = Text
+  where not it.is_empty() and not it.has_controls() and not has_layout_marks(it)
+
+// These are Unicode's line and paragraph separators, and its embeddings, overrides and isolates.
+fn has_layout_marks(text: Str) -> Bool {
+  claim result == any code in utf8_chars(text) { code is 0x2028..=0x202e | 0x2066..=0x2069 }
+
+  text.char_list().any(char => Int(char) is 0x2028..=0x202e | 0x2066..=0x2069)
+}
 
 pub type Command =
   | help

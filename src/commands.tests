@@ -29,10 +29,10 @@ expect parse(" say say") == :say("say")
 expect parse("say \t\r ") fails Refusal.nothing_to_say
 expect parse("say, go, go") fails orders.UnknownOrder { position: 1 }
 
-test "a remark may hold any character but a control character" {
+test "a remark may hold any character but a control character or a layout mark" {
   for code in 0..0x3000 {
     text = "a{Char.of(u32(code)) else panic("these are all characters")}b"
-    if code is 0..=0x1f | 0x7f..=0x9f {
+    if code is 0..=0x1f | 0x7f..=0x9f | 0x2028..=0x202e | 0x2066..=0x2069 {
       expect parse("say {text}") fails Refusal.not_plain_text
     } else {
       expect parse("say {text}") is :say(remark) and remark == text
