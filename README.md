@@ -73,13 +73,21 @@ These are its average earnings in soles, beside one person who joined first and 
 | A lone robot | 222 | 221 | 180 |
 | Three robots | 113, 109 and 104 | 105, 110 and 107 | 85 each |
 
-With a hundred games of three robots being played at once, the slowest reply took about 0.1 seconds. To keep it so, a robot's search is limited, and can miss a fare that takes a lot of shunting. Robots can also keep getting in each other's way: about 2 in 100 of those three-robot games had ten rounds in a row with no delivery.
+With a hundred games of three robots being played at once, the slowest reply took about 0.2 seconds. To keep it so, a robot's search is limited, and can miss a fare that takes a lot of shunting. Robots can also keep getting in each other's way: about 2 in 100 of those three-robot games had ten rounds in a row with no delivery.
+
+## Other limits
+
+- A long remark may wrap on a narrow screen, and look like news.
+- Silent players can keep the server full.
+- A name stays taken until a lost connection is noticed.
+- A client must send only plain lines, without telnet's option codes.
+- Robots can jam each other until the game ends.
 
 ## What's proved, and what's tested
 
 Two gaps apply throughout:
 - **Who is in which game is only tested,** against a plain model on random visits. That includes your being out of a game once you leave, disconnect or miss three rounds, and so hearing no more of it.
-- **The proofs about messages stop at your queue,** where the server holds up to 64 KB for you, and cuts you off if that overflows. Sending them from there is only tested, and it isn't proved that others can't cut you off or hold you up. If you read only a few kilobytes a second, they can: a flood of `join` and `leave` before the start can disconnect you, and that or a flood of talk can make you see the board too late to play. REVIEWS.md has the cases.
+- **The proofs about messages stop at your queue,** where the server holds up to 64 KB for you, and cuts you off if that overflows. Sending them from there is only tested. So is that others can't cut you off or make you late if you read 1 KB a second: the tests draw floods of any commands, and play whole games through a slow client.
 
 **On the line,** it's proved for every sequence of orders that:
 - No two vehicles share a length of track, and no train runs past the buffers. A slope's two lanes part only in its village, and two slopes meet only in their dead end.
@@ -118,7 +126,7 @@ It's only tested that a round lasts the time that was set, that the timer looks 
 - It chooses them from the line alone. Choosing changes nothing else, and its orders run as anyone's do, so all that's proved on the line holds for robots too.
 - No game is left with only robots, before or after the start. A robot is never the starter, and no person has a robot's name.
 
-How a robot drives is only tested: that it never misses a delivery within three orders, against a search of every order on random lines, and its routes, its giving way, its averages, and the time and memory that it takes. So are which robot is added or removed, and that none is announced as ready or put out.
+How a robot drives is only tested: that it never misses a delivery or a place to be passed within three orders, or waits against a train that three orders would clear. Those are compared with a search of every order on random lines. Also only tested are its longer routes, its averages, the time and memory that it takes, which robot is added or removed, and that none is announced as ready or put out.
 
 **Of secrecy,** it's proved that:
 - Until the round runs, sending orders tells the others only that you're ready, and replacing them tells them nothing.
@@ -128,13 +136,14 @@ How a robot drives is only tested: that it never misses a delivery within three 
 It's only tested that nothing else in the server gives your orders away. The test plays a scene twice with different orders, and compares what the others are sent. Nothing checks how long a reply takes.
 
 **Of remarks,** it's proved that:
-- A remark is queued for nobody outside the speaker's game. It's queued for each person in that game, except a listener whose queue would then hold over 32 KB.
+- A remark is queued for nobody outside the speaker's game. It's queued for each person in that game, except a listener whose allowance it doesn't fit, or whose queue would then hold over 32 KB.
+- An allowance begins at 16,384 bytes. A remark that's queued for a listener spends its bytes from theirs, and one that isn't spends nothing. The speaker's own is left alone.
 - Speaking doesn't change anyone's orders, readiness, deadline or count of missed rounds, or anything else in a game. It can't overflow anyone else's queue.
 - A remark is the speaker's name, "says:" and the text, on one line. It has no control character, and none from U+2028 to U+202E or U+2066 to U+2069, so long as the name is letters and digits.
 
-Reading the text that was typed is only tested, as is the order in which people see remarks and other news.
+Reading the text that was typed is only tested, as is the order in which people see remarks and other news. So are how an allowance refills, and which notices count as chatter.
 
-A queued remark may still not be sent. While your client has 64 KB yet to accept, other people's remarks are dropped, so that your orders are still read. That's only tested, and works only if the server is on Linux or macOS. On Windows, a flood of talk can also delay a very slow reader's orders, or get them cut off.
+A queued remark may still not be sent. While your client has 64 KB yet to accept, chatter is dropped, so that your orders are still read. That's only tested, and works only if the server is on Linux or macOS. The allowance applies everywhere.
 
 **Everything else** is only tested: reading what's typed, drawing the map, wording messages, and the limits on names, lines and connections. So is that a line that's too long or badly written is refused at no cost to you, and that no refusal ends your connection.
 
@@ -142,4 +151,4 @@ The proofs are about calls that don't panic. That a player is in the game that t
 
 ## The code
 
-From the bottom up, in src/: `track` is the layout, `train` and `railway` are the rules, `orders` and `commands` read what's typed, `robot` chooses orders with help from `region`, and `game` plays rounds. `chart` and `report` describe a game, `lobby` is the shared state, `secrecy` states what it may reveal, `hearing` states who hears a remark, and `talk` handles a connection. test/run.stet plays a hundred games at once on the built server, test/robots.stet times a hundred with robots, and test/flood.stet floods a player with remarks.
+From the bottom up, in src/: `track` is the layout, `train` and `railway` are the rules, `orders` and `commands` read what's typed, `robot` chooses orders with help from `region`, and `game` plays rounds. `chart` and `report` describe a game, `lobby` is the shared state, `secrecy` states what it may reveal, `hearing` states who hears chatter, and `talk` handles a connection. test/run.stet plays a hundred games at once on the built server, test/robots.stet times a hundred with robots, and test/flood.stet floods a player who isn't keeping up.

@@ -1,4 +1,4 @@
-// Who hears a remark, and what it must leave alone. Only proofs use this code.
+// Who hears chatter, and what a remark must leave alone. Only proofs use this code.
 part of lobby
 
 // Whether a speaker has changed no game, cut nobody off, and reached nobody outside their own game.
