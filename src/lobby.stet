@@ -2,7 +2,7 @@
 // them has yet to be sent.
 part secrecy, hearing
 
-import rate_limit { Bucket, BucketLimit }
+import rate_limit { Bucket, BucketLimit, NeverAllowed }
 import shared_state { SharedState, Table, Tx, Visitor }
 import tasks
 import ./commands { Command, Refusal, Remark, Round }
@@ -263,14 +263,8 @@ fn after_spending(take allowance: Bucket, line: Str, now: MonotonicTime) -> Buck
     bytes_left(rest, now) == bytes_left(old allowance, now) - (line.size + 1)
   }
 
-  decision = allowance.try_take_many(
-    chatter_limit,
-    now,
-    line.size + 1,
-  ) catch rate_limit.NeverAllowed(_) {
-    return none
-  }
-
+  size = line.size + 1
+  decision = allowance.try_take_many(chatter_limit, now, size) catch NeverAllowed(_) { return none }
   if decision is :allowed { allowance } else { none }
 }
 
@@ -444,6 +438,12 @@ fn Lobby.is_full(self, name: Str) -> Bool { @gatherings.get(name)?.size == max_p
 // Adds a person or a robot to a gathering, and returns the notice of that.
 fn Lobby.admit(edit self, player: Str, name: Str) -> Text {
   proved require not @games.has(name), @gatherings.has(name) or not is_robot(player)
+
+  claim every other: Text {
+    if (old @gatherings).get(other) is some(earlier) {
+      @gatherings.get(other) is some(later) and first_person(later) == first_person(earlier)
+    }
+  }
 
   edit players = @gatherings.get_or_insert(name, [])
   spec starter = first_person(players)

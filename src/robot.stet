@@ -102,9 +102,8 @@ fn route_to_fare(start: Trial) -> List<Order>? {
   none
 }
 
-// With no fare in reach, a robot pulls into a village whose other track is empty, or else one where
-// it holds only loose wagons. Failing that, it backs away from any train that it touches. Then it
-// waits.
+// With no fare in reach, a robot pulls into a village whose other track is empty, or else beside a
+// loose wagon. Failing that, it backs away from any train that it touches. Then it waits.
 fn give_way(start: Trial) -> List<Order> {
   route = nearby_passing_place(start, orders_per_round)?.route
     else park(start, Trial.can_be_passed)
