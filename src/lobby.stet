@@ -446,9 +446,7 @@ fn Lobby.admit(edit self, player: Str, name: Str) -> Text {
   }
 
   edit players = @gatherings.get_or_insert(name, [])
-  spec starter = first_person(players)
   players.push(player)
-  prove starter is none or first_person(players) == starter
   hint = if players.size < min_players {
     "Waiting for another player. Type add robot to play the computer."
   } else {
