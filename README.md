@@ -43,7 +43,7 @@ Train 1 can send `go, switch, go 6`. It runs into the dead end, sets the points 
 
 Everyone's first order runs, then everyone's second, and then everyone's third. The first move passes to the next player each round. A train halts just short of whatever is in its way, and then goes on to its next order. In a game with a clock, if you send no orders for three rounds in a row, you're out and can't win, but nobody is put out once the last round has run.
 
-You can replace your orders until the round runs. The server can't tell which round bare orders were meant for, so a correction that just misses its round runs in the next, from wherever your train then is. To rule that out, name the round, as in `round 5: go, switch, go 6`. Those orders are refused unless round 5 is the one that's open.
+A round runs as soon as every person has sent orders, and until then you can replace yours. The server can't tell which round bare orders were meant for, so a correction that just misses its round runs in the next, from wherever your train then is. To rule that out, name the round, as in `round 5: go, switch, go 6`. Those orders are refused unless round 5 is the one that's open.
 
 ## Talking
 
@@ -56,7 +56,7 @@ Type `say I'll back out`, and each person in your game, you included, is told `a
 - Each line of chatter spends its bytes, line feed included. A line that doesn't fit is skipped whole, for you alone, and spends nothing.
 - Nothing else is counted or skipped by the allowance. Nor is the notice that makes a game yours to start.
 
-Someone who has fallen tens of kilobytes behind in reading also misses chatter until they catch up, and even that notice. They still get every round's report.
+Someone who has fallen tens of kilobytes behind in reading also misses chatter until they catch up, and even that notice. They can still start the game, and they still get every round's report.
 
 Nobody is told of anything that's missed, and no command is refused for coming too often.
 
@@ -82,6 +82,7 @@ With a hundred games of three robots being played at once, the slowest reply too
 - A name stays taken until a lost connection is noticed.
 - A client must send only plain lines, without telnet's option codes.
 - Robots can jam each other until the game ends.
+- A robot that gives way may leave a wagon on the single line, where it blocks the track until someone collects it.
 
 ## What's proved, and what's tested
 
