@@ -4,10 +4,14 @@ import clock { FakeRandom }
 import net
 import tasks
 import server/scenarios { checkpoint, close, send_sigterm, wait, write_bytes, write_bytes_until }
+import ./game { is_robot }
 import ./orders { Plan }
 
-fn with_server(scenario: fn()) {
-  scenarios.run(main, settings: ["--listen", "127.0.0.1:8090"], scenario)
+// With no `round_time`, the server is left to use its default.
+fn with_server(round_time: Duration? = none, scene: fn()) {
+  var settings: List<Text> = ["--listen", "127.0.0.1:8090"]
+  if round_time is some(time) { settings.append(["--round-time", "{time}"]) }
+  scenarios.run(main, settings: settings.map(setting => setting[..]), scene)
 }
 
 // Sends a line on the named connection, which stays open, and returns what arrives within a second.
@@ -127,16 +131,48 @@ test "a shutdown tells the players, and doesn't wait for them" with scenarios {
   })
 }
 
-// Signs the people in, starts a game, and reads all that they've been sent so far.
-fn start_game(name: Str, people: [Str], robot_count: Int = 0) {
-  for player in people {
-    sign_in(player)
-    _ = send(player, "join {name}")
+// Reads all that these players have been sent so far.
+fn catch_up(players: [Str]) {
+  for player in players {
+    if not is_robot(player) { _ = receive(player) }
+  }
+}
+
+// Seats these players in order, and leaves nothing unread. Each person signs in first, and a name
+// such as robot-1 adds a robot.
+fn gather(name: Str, players: [Str]) {
+  for player in players {
+    notice = if is_robot(player) {
+      send(players[0], "add robot")
+    } else {
+      sign_in(player)
+      send(player, "join {name}")
+    }
+
+    expect notice.contains("{player} joined {name}")
   }
 
-  for _ in 0..robot_count { _ = send(people[0], "add robot") }
-  expect send(people[0], "start").contains("Round 1 of 24")
-  for player in people { _ = receive(player) }
+  catch_up(players)
+}
+
+fn start_game(name: Str, players: [Str]) {
+  gather(name, players)
+  expect send(players[0], "start").contains("Round 1 of 24")
+  catch_up(players)
+}
+
+// Starts andes on a new server, and returns what `scene` hears of it. Every call gets the same
+// wagons, so a test can compare two.
+fn with_same_wagons(players: [Str], scene: fn() -> Text) -> Text {
+  var heard = ""
+  with Random = FakeRandom {} {
+    with_server(() => {
+      start_game("andes", players)
+      heard = scene()
+    })
+  }
+
+  heard
 }
 
 test "players gather under a name, and the first of them starts the game" with scenarios {
@@ -167,13 +203,13 @@ test "players gather under a name, and the first of them starts the game" with s
 
 test "only the player who has been in a game longest can start it" with scenarios {
   with_server(() => {
-    for player in ["ann", "bob", "cy"] { sign_in(player) }
-    _ = send("ann", "join andes")
+    gather("andes", ["ann"])
+    for player in ["bob", "cy"] { sign_in(player) }
     notice = "bob joined andes, which now has ann, bob. ann can type start to begin.\n"
     expect send("bob", "join andes") == notice and receive("ann") == notice
 
     _ = send("cy", "join andes")
-    for player in ["ann", "bob"] { _ = receive(player) }
+    catch_up(["ann", "bob"])
     expect send("cy", "start") == "Only ann can start this game.\n"
     for player in ["ann", "bob"] { expect receive(player) == "" }
 
@@ -194,8 +230,7 @@ test "only the player who has been in a game longest can start it" with scenario
 
 test "if the starter leaves as the others type start, only the next in line can" with scenarios {
   with_server(() => {
-    for player in ["ann", "bob", "cat"] { _ = send(player, "{player}\njoin andes") }
-    for player in ["ann", "bob"] { _ = receive(player) }
+    gather("andes", ["ann", "bob", "cat"])
     lines = [("ann", "leave"), ("bob", "start"), ("cat", "start")]
     replies = simulate(only: [], () => tasks.map(lines, ((player, line)) => send(player, line)))
     if replies[1].contains("Only ann can start this game.") {
@@ -217,11 +252,7 @@ test "when six join at once, four get in" with scenarios {
 
 test "a game that everyone leaves before it starts is forgotten" with scenarios {
   with_server(() => {
-    for player in ["ann", "bob"] {
-      sign_in(player)
-      _ = send(player, "join andes")
-    }
-
+    gather("andes", ["ann", "bob"])
     close("ann")
     expect receive("bob") == "ann left. It's now bob's game to start.\n"
     expect send("bob", "leave") == "You left the game.\n"
@@ -276,8 +307,8 @@ test "a shutdown doesn't hand the game to whoever is cut off last" with scenario
 }
 
 test "a round that falls due during a shutdown doesn't run" with scenarios {
-  scenarios.run(main, settings: ["--listen", "127.0.0.1:8090", "--round-time", "2s"], () => {
-    for player in ["ann", "bob"] { _ = send(player, "{player}\njoin andes") }
+  with_server(round_time: 2s, () => {
+    gather("andes", ["ann", "bob"])
     expect send("ann", "start").contains("Round 1 of 24")
     _ = receive("bob")
     heard = shut_down_during(() => [write_bytes("bob", "go", 5s).bytes().utf8_lossy()])
@@ -307,7 +338,7 @@ test "whatever players are doing, a shutdown leaves their game as it stood" (
       if activities[i].is_ready { _ = send(players[i], "drop front, wait, wait") }
     }
 
-    for player in players { _ = receive(player) }
+    catch_up(players)
     board = without_clock(send("ann", "map"))
     if is_round_due { wait(118s - Duration.from_ms(checkpoint().at - opened.at)) }
     heard = shut_down_during(() => {
@@ -391,8 +422,7 @@ test "a bad round is refused first, and a wrong one last" with scenarios {
       }
     }
 
-    expect send("cy", "round 1: go, go, go")
-      == "You aren't in a game. Type games to list them, or join NAME.\n"
+    expect send("cy", "round 1: go, go, go") == no_game_refusal
     _ = send("cy", "join alps")
     expect send("cy", "round 2: go, go, go").starts_with("The game hasn't started.")
     expect receive("bob") == ""
@@ -553,29 +583,27 @@ test "what a rival sees doesn't depend on my orders" with scenarios {
 // All that the others are sent, in a round where Ann sends these plans and then goes before it
 // runs. Eve isn't in the game.
 fn overheard(plans: [Plan], parting: Str) -> Text {
-  var heard = ""
-  with Random = FakeRandom {} {  // Each call gets the same wagons.
-    with_server(() => {
-      start_game("andes", ["ann", "bob", "cat"])
-      sign_in("eve")
-      for plan in plans {
-        line = orders.to_line(plan)
-        expect send("ann", line).contains("Your orders for round 1: {line}\n")
-        for player in ["bob", "cat", "eve"] {
-          heard += send(player, "map\ngames\ntry go, switch, go, collect front\njoin andes\nstart")
-        }
-
-        heard += send("bob", "go, switch, go")
+  all_heard = with_same_wagons(["ann", "bob", "cat"], () => {
+    var heard = ""
+    sign_in("eve")
+    for plan in plans {
+      line = orders.to_line(plan)
+      expect send("ann", line).contains("Your orders for round 1: {line}\n")
+      for player in ["bob", "cat", "eve"] {
+        heard += send(player, "map\ngames\ntry go, switch, go, collect front\njoin andes\nstart")
       }
 
-      _ = send("ann", parting)
-      wait(2m)
-      for player in ["bob", "cat", "eve"] { heard += receive(player) }
-    })
-  }
+      heard += send("bob", "go, switch, go")
+    }
 
-  expect heard.count("ann is ready.\n") == 2 and heard.count("Round 1 ran") == 2
-  heard
+    _ = send("ann", parting)
+    wait(2m)
+    for player in ["bob", "cat", "eve"] { heard += receive(player) }
+    heard
+  })
+
+  expect all_heard.count("ann is ready.\n") == 2 and all_heard.count("Round 1 ran") == 2
+  all_heard
 }
 
 test "nobody can tell what orders I sent, first or last, if they never run" (
@@ -689,9 +717,9 @@ test "nothing that a player does puts off the end of a round" with scenarios {
 }
 
 test "each game's round runs within a second of the time that --round-time gives" with scenarios {
-  scenarios.run(main, settings: ["--listen", "127.0.0.1:8090", "--round-time", "45s"], () => {
-    for player in ["ann", "bob"] { _ = send(player, "{player}\njoin andes") }
-    for player in ["cat", "dan"] { _ = send(player, "{player}\njoin alps") }
+  with_server(round_time: 45s, () => {
+    gather("andes", ["ann", "bob"])
+    gather("alps", ["cat", "dan"])
     since = checkpoint()
     for player in ["ann", "cat"] {
       expect send(player, "start").ends_with("due in 45 seconds.\n")
@@ -729,7 +757,7 @@ test "a player who misses three rounds in a row is put out" with scenarios {
 fn fall_silent_after(last_round: Int) -> (Text, Text) {
   start_game("andes", ["ann", "bob"])
   for round in 1..=last_round + 3 {
-    for player in ["ann", "bob"] { _ = receive(player) }
+    catch_up(["ann", "bob"])
     _ = send("bob", "wait, wait, wait")
     _ = receive("ann")
     match round {
@@ -858,8 +886,8 @@ fn overflowing_main() -> u8 {
 
 test "a player whose outbox overflows is sent what fitted, and cut off" with scenarios {
   scenarios.run(overflowing_main, () => {
-    for player in ["ann", "bob"] { sign_in(player) }
-    _ = send("ann", "join andes")
+    gather("andes", ["ann"])
+    sign_in("bob")
     wait(10s)
     reply = write_bytes("ann", "", 1s)
     expect reply.bytes().utf8_lossy() == "x\nYou fell too far behind. Goodbye.\n"
@@ -870,8 +898,8 @@ test "a player whose outbox overflows is sent what fitted, and cut off" with sce
 
 test "a stranger who keeps coming and going can't get a waiting player cut off" with scenarios {
   with_server(() => {
-    for player in ["ann", "bob", "eve"] { sign_in(player) }
-    _ = send("ann", "join andes")
+    gather("andes", ["ann"])
+    for player in ["bob", "eve"] { sign_in(player) }
 
     // Ann reads, but not as fast as Eve writes.
     for _ in 0..2 {
@@ -888,17 +916,15 @@ test "a stranger who keeps coming and going can't get a waiting player cut off" 
 
 test "a long list of games is cut short" with scenarios {
   with_server(() => {
-    for i in 0..22 { _ = send("p{i}", "p{i}\njoin g{i}") }
+    for i in 0..22 { gather("g{i}", ["p{i}"]) }
     expect send("p0", "games").lines()[19..] == ["g7: p7", "and 2 more"]
   })
 }
 
 test "the starter adds and removes robots, which take seats as people do" with scenarios {
   with_server(() => {
-    for player in ["ann", "bob", "cy"] { sign_in(player) }
-    _ = send("ann", "join andes\nadd robot")
-    _ = send("bob", "join andes")
-    _ = receive("ann")
+    gather("andes", ["ann", "robot-1", "bob"])
+    sign_in("cy")
     notice = "robot-2 joined andes, which now has ann, robot-1, bob, robot-2. ann can type start to begin.\n"
     expect send("ann", "add robot") == notice and receive("bob") == notice
     for (player, line) in [("ann", "add robot"), ("cy", "join andes")] {
@@ -927,8 +953,8 @@ test "robots come and go only before a game starts, and no person has their name
   line = each("add robot", "remove robot")
   with_server(() => {
     sign_in("cy")
-    expect send("cy", line) == "You aren't in a game. Type games to list them, or join NAME.\n"
-    start_game("andes", ["ann", "bob"], robot_count: 1)
+    expect send("cy", line) == no_game_refusal
+    start_game("andes", ["ann", "bob", "robot-1"])
     for player in ["ann", "bob"] {
       expect send(player, line) == "That game has already started.\n"
     }
@@ -940,7 +966,7 @@ test "robots come and go only before a game starts, and no person has their name
 test "when a robot and three people go for the last two seats at once, two get in" with scenarios {
   with_server(() => {
     for player in ["bob", "cat", "dan"] { sign_in(player) }
-    _ = send("ann", "ann\njoin andes\nadd robot")
+    gather("andes", ["ann", "robot-1"])
     lines = [
       ("ann", "add robot"),
       ("bob", "join andes"),
@@ -957,8 +983,7 @@ test "a robot is never the starter, and a gathering ends with its last person" w
   does_start = each(true, false)
   with_server(() => {
     sign_in("cy")
-    _ = send("ann", "ann\njoin andes\nadd robot")
-    _ = send("bob", "bob\njoin andes")
+    gather("andes", ["ann", "robot-1", "bob"])
     _ = send("ann", "leave")
     expect receive("bob") == "ann left. It's now bob's game to start.\n"
     if does_start {
@@ -973,8 +998,8 @@ test "a robot is never the starter, and a gathering ends with its last person" w
 }
 
 test "no round waits for a robot, and a game ends when its last person is put out" with scenarios {
-  scenarios.run(main, settings: ["--listen", "127.0.0.1:8090", "--round-time", "1s"], () => {
-    for player in ["ann", "bob"] { _ = send(player, "{player}\njoin andes") }
+  with_server(round_time: 1s, () => {
+    gather("andes", ["ann", "bob"])
     opening = send("ann", "add robot\nadd robot\nstart\nwait, wait, wait")
     expect opening.contains("then robot-2. Orders are due in 1 second.\nYour orders for round 1")
     expect not opening.contains("Round 1 ran") and opening.count("is ready") == 1
@@ -995,7 +1020,7 @@ test "no round waits for a robot, and a game ends when its last person is put ou
 
 test "a round with robots runs when the last person that it needs hangs up" with scenarios {
   with_server(() => {
-    start_game("andes", ["ann", "bob"], robot_count: 2)
+    start_game("andes", ["ann", "bob", "robot-1", "robot-2"])
     _ = send("ann", "wait, wait, wait")
     close("bob")
     expect receive("ann").contains("Round 2 of 24: robot-1, then robot-2, then ann.")
@@ -1006,7 +1031,7 @@ test "a round with robots runs when the last person that it needs hangs up" with
 test "a game goes on while a person and a robot remain, and ends with that person" with scenarios {
   robot_count = each(1, 2)
   with_server(() => {
-    start_game("andes", ["ann", "bob"], robot_count)
+    start_game("andes", ["ann", "bob", "robot-1", "robot-2"][..2 + robot_count])
     _ = send("ann", "leave")
     expect send("bob", "wait, wait, wait").ends_with("Orders are due in 120 seconds.\n")
     close("bob")
@@ -1038,8 +1063,8 @@ test "one person can play a robot, and each round runs as soon as she sends orde
 }
 
 test "a game that starts with one person has no clock, and ends when she leaves" with scenarios {
-  scenarios.run(main, settings: ["--listen", "127.0.0.1:8090", "--round-time", "1s"], () => {
-    start_game("andes", ["ann"], robot_count: 3)
+  with_server(round_time: 1s, () => {
+    start_game("andes", ["ann", "robot-1", "robot-2", "robot-3"])
     wait(each(5s, 10m))
     expect receive("ann") == ""
     expect send("ann", "map")
@@ -1051,7 +1076,7 @@ test "a game that starts with one person has no clock, and ends when she leaves"
 
 test "a game with no clock doesn't inherit one from the last of its name" with scenarios {
   with_server(() => {
-    start_game("andes", ["ann", "bob"], robot_count: 2)
+    start_game("andes", ["ann", "bob", "robot-1", "robot-2"])
     for player in ["ann", "bob"] { _ = send(player, "leave") }
     expect send("ann", "join andes\nadd robot\nstart").ends_with("Take your time.\n")
     wait(10m)
@@ -1061,7 +1086,7 @@ test "a game with no clock doesn't inherit one from the last of its name" with s
 
 test "a robot is paid, and beats a person who only waits" with scenarios {
   with_server(() => {
-    start_game("andes", ["ann"], robot_count: 1)
+    start_game("andes", ["ann", "robot-1"])
     var heard = ""
     for _ in 1..=24 { heard += send("ann", "wait, wait, wait") }
     expect heard.contains("  robot-1: drop front - DELIVERED to Chicla for 20 soles")
@@ -1071,8 +1096,7 @@ test "a robot is paid, and beats a person who only waits" with scenarios {
 
 test "a robot in a dead end backs away from my train" with scenarios {
   with_server(() => {
-    _ = send("ann", "ann\njoin andes\nadd robot\nadd robot")
-    _ = send("bob", "bob\njoin andes")
+    gather("andes", ["ann", "robot-1", "robot-2", "bob"])
     _ = send("ann", "start\ngo, switch, go 11")
     expect send("bob", "go, switch, go 9").contains("+<c]=[2] --- ---|")
 
@@ -1083,25 +1107,21 @@ test "a robot in a dead end backs away from my train" with scenarios {
   })
 }
 
-// The robots' orders in round 3, if that's when Ann types these lines.
-fn robots_orders_after(lines: Str) -> List<Text> {
-  var heard = ""
-  with Random = FakeRandom {} {  // Each call gets the same wagons.
-    with_server(() => {
-      start_game("andes", ["ann"], robot_count: 2)
-      for line in ["go, switch, go 6", "drop front, wait, wait"] { _ = send("ann", line) }
-      heard = send("ann", lines)
-    })
-  }
-
-  expect heard.contains("Round 3 ran")
-  robots_orders_in(heard)
-}
-
-fn robots_orders_in(report: Str) -> List<Text> {
+fn robots_orders_in(report: Str, round: Int) -> List<Text> {
+  expect report.contains("Round {round} ran")
   report.lines()
     .filter(line => line.starts_with("  robot-"))
     .map(line => copy line.cut_text(" - ").0)
+}
+
+// The robots' orders in round 3, if that's when Ann types these lines.
+fn robots_orders_after(lines: Str) -> List<Text> {
+  report = with_same_wagons(["ann", "robot-1", "robot-2"], () => {
+    for line in ["go, switch, go 6", "drop front, wait, wait"] { _ = send("ann", line) }
+    send("ann", lines)
+  })
+
+  robots_orders_in(report, round: 3)
 }
 
 test "a robot's orders are the same whatever I try or send" (tried: Plan, sent: Plan)
@@ -1114,19 +1134,14 @@ test "a robot's orders are the same whatever I try or send" (tried: Plan, sent: 
 
 // The robot's orders in round 2, if Ann types this while she's blocking its way to Belen.
 fn robots_orders_behind_ann(line: Str) -> List<Text> {
-  var heard = ""
-  with Random = FakeRandom {} {
-    with_server(() => {
-      start_game("andes", ["ann", "bob"], robot_count: 1)
-      _ = send("ann", "reverse, go 3, wait")
-      _ = send("bob", "wait, wait, wait")
-      _ = send("ann", line)
-      heard = send("bob", "wait, wait, wait")
-    })
-  }
+  report = with_same_wagons(["ann", "bob", "robot-1"], () => {
+    _ = send("ann", "reverse, go 3, wait")
+    _ = send("bob", "wait, wait, wait")
+    _ = send("ann", line)
+    send("bob", "wait, wait, wait")
+  })
 
-  expect heard.contains("Round 2 ran")
-  robots_orders_in(heard)
+  robots_orders_in(report, round: 2)
 }
 
 test "a robot keeps its orders when a train leaves the line in mid-round" with scenarios {
@@ -1137,9 +1152,9 @@ const no_game_refusal: Str = "You aren't in a game. Type games to list them, or 
 
 test "a remark reaches the people who are in my game, and nobody else" with scenarios {
   with_server(() => {
-    for player in ["ann", "bob", "cy", "dan"] { sign_in(player) }
-    _ = send("dan", "join alps")
-    _ = send("ann", "join andes")
+    gather("alps", ["dan"])
+    gather("andes", ["ann"])
+    for player in ["bob", "cy"] { sign_in(player) }
     expect send("ann", "say Anyone here?") == "ann says: Anyone here?\n"
     notice = "bob joined andes, which now has ann, bob. ann can type start to begin.\n"
     expect send("bob", "join andes") == notice and receive("ann") == notice
@@ -1236,8 +1251,8 @@ test "someone who has left a game can neither speak in it nor hear it" with scen
 }
 
 test "a player who only talks misses the round" with scenarios {
-  scenarios.run(main, settings: ["--listen", "127.0.0.1:8090", "--round-time", "1s"], () => {
-    for player in ["ann", "bob"] { _ = send(player, "{player}\njoin andes") }
+  with_server(round_time: 1s, () => {
+    gather("andes", ["ann", "bob"])
     var heard = send("ann", "start")
     for round in 1..=3 {
       _ = send("bob", "wait, wait, wait")
@@ -1255,7 +1270,7 @@ test "a player who only talks misses the round" with scenarios {
 
 test "a robot neither listens nor answers" with scenarios {
   with_server(() => {
-    start_game("andes", ["ann"], robot_count: 1)
+    start_game("andes", ["ann", "robot-1"])
     expect send("ann", "say Move over, robot-1") == "ann says: Move over, robot-1\n"
     expect send("ann", "map").ends_with("Round 1 of 24: ann, then robot-1. Take your time.\n")
   })
@@ -1334,7 +1349,7 @@ test "after a stranger floods for seven minutes, a slow reader can start her gam
     var ann = SlowClient(bytes_per_read: 200)
     ann.send("ann\njoin andes")
     ann.read_past("ann joined andes")
-    _ = send("bob", "bob\njoin andes")
+    gather("andes", ["bob"])
     sign_in("eve")
     end = Clock.monotonic() + 7m
     _ = tasks.all(
@@ -1362,7 +1377,7 @@ test "a flood doesn't keep a slow reader from playing every round" with scenario
     ("bob", remark[..], 5s),
   )
   with_server(() => {
-    _ = send("bob", "bob\njoin andes")
+    gather("andes", ["bob"])
     sign_in("eve")
     var ann = SlowClient(bytes_per_read: 100)
     ann.send("ann\njoin andes")
@@ -1398,8 +1413,7 @@ test "a flood doesn't keep a slow reader from playing every round" with scenario
 // Bob joins andes, and then Ann does. He says 200 lines of 256 bytes, and then types `ending`.
 // Returns the lines.
 fn talk_too_much(ending: Str) -> List<Text> {
-  for player in ["bob", "ann"] { _ = send(player, "{player}\njoin andes") }
-  _ = receive("bob")
+  gather("andes", ["bob", "ann"])
   texts = List.filled_by(200, i => "{i}".pad_end(245, 'x'))
   remarks = texts.map(text => "bob says: {text}\n")
   expect send("bob", texts.map(text => "say {text}\n").join("") + ending)
