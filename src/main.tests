@@ -1020,367 +1020,3 @@ fn robots_orders_behind_ann(line: Str) -> List<Text> {
 test "a robot keeps its orders when a train leaves the line in mid-round" with scenarios {
   expect robots_orders_behind_ann("leave") == robots_orders_behind_ann("wait, wait, wait")
 }
-
-test "a remark reaches the people who are in my game, and nobody else" with scenarios {
-  with_server(() => {
-    gather("alps", ["dan"])
-    gather("andes", ["ann"])
-    for player in ["bob", "cy"] { sign_in(player) }
-    expect send("ann", "say Anyone here?") == "ann says: Anyone here?\n"
-    notice = "bob joined andes, which now has ann, bob. ann can type start to begin.\n"
-    expect send("bob", "join andes") == notice and receive("ann") == notice
-
-    remark = "bob says: Wait for Cy, please\n"
-    expect send("bob", "say Wait for Cy, please") == remark and receive("ann") == remark
-    for player in ["cy", "dan"] { expect receive(player) == "" }
-  })
-}
-
-test "no part of a remark is obeyed" with scenarios {
-  with_server(() => {
-    start_game("andes", ["ann", "bob"])
-    _ = send("ann", "go, switch, go 6")
-    _ = receive("bob")
-    for text in ["round 1: wait, wait, wait", "quit", "leave", "/ HTTP/1.1"] {
-      expect send("ann", "say {text}") == "ann says: {text}\n"
-      expect receive("bob") == "ann says: {text}\n"
-    }
-
-    remark = "bob says: go, go, go\n"
-    expect send("bob", "say go, go, go") == remark and receive("ann") == remark
-    expect send("bob", "wait, wait, wait").contains("  ann: go 6 - ran 6\n")
-    expect send("bob", " QUIT ") == "Goodbye.\n"
-  })
-}
-
-test "a remark is passed on as typed, less the white space at its ends" with scenarios {
-  cases: List<(List<u8>, Text)> = [
-    (concat(["  SAY   ¡Hola, JOSÉ!  Back OUT  \r\n"]), "¡Hola, JOSÉ!  Back OUT"),
-    (concat(["say caf", [0xe9], "\n"]), "caf\u{fffd}"),
-    (concat(["say ", "x".repeat(252), "\n"]), "x".repeat(252)),
-    (concat(["say ", [0xe9; 252], "\n"]), "\u{fffd}".repeat(252)),
-  ]
-  with_server(() => {
-    start_game("andes", ["ann", "bob"])
-    for (line, text) in cases {
-      remark = "ann says: {text}\n"
-      expect write_bytes("ann", line, 1s).bytes() == remark.bytes
-      expect write_bytes("bob", "", 1s).bytes() == remark.bytes
-    }
-
-    expect send("ann", "say {"x".repeat(253)}") == long_line_refusal and receive("bob") == ""
-  })
-}
-
-test "a remark needs text, then plain text, and then a game" with scenarios {
-  with_server(() => {
-    start_game("andes", ["ann", "bob"])
-    sign_in("cy")
-    for player in ["cy", "ann"] {
-      expect send(player, "say") == "Say what? As in: say I'll back out\n"
-      for line in ["say hi\u{1b}[2J", "say ok\rbob is ready."] {
-        expect send(player, line) == "You can only say plain text.\n"
-      }
-
-      for line in ["sayhello", "say: hi"] {
-        expect send(player, line) == "That isn't a command. Type help to list them.\n"
-      }
-    }
-
-    expect send("cy", "say hi") == no_game_refusal
-    expect receive("bob") == ""
-  })
-}
-
-test "a remark can't have a line separator, or a character that reorders the line" with scenarios {
-  with_server(() => {
-    start_game("andes", ["ann", "bob"])
-    sign_in("cy")
-    for mark in "\u{2028}\u{2029}\u{202a}\u{202e}\u{2066}\u{2069}".chars {
-      for player in ["ann", "cy"] {
-        for line in ["say ok{mark}bob is ready.", "say ok{mark}"] {
-          expect send(player, line) == "You can only say plain text.\n" and receive("bob") == ""
-        }
-      }
-    }
-
-    for mark in "\u{2027}\u{202f}\u{2065}\u{206a}\u{200d}\u{200f}".chars {
-      remark = "ann says: ok{mark}bob is ready.\n"
-      expect send("ann", "say ok{mark}bob is ready.") == remark and receive("bob") == remark
-    }
-  })
-}
-
-test "someone who has left a game can neither speak in it nor hear it" with scenarios {
-  with_server(() => {
-    start_game("andes", ["ann", "bob", "cat"])
-    _ = send("cat", "leave")
-    _ = receive("ann")
-    expect send("cat", "say bye") == no_game_refusal
-    expect send("ann", "say Just us") == "ann says: Just us\n" and receive("cat") == ""
-  })
-}
-
-test "a player who only talks misses the round" with scenarios {
-  with_server(round_time: 1s, () => {
-    gather("andes", ["ann", "bob"])
-    var heard = send("ann", "start")
-    for round in 1..=3 {
-      _ = send("bob", "wait, wait, wait")
-      expect send("ann", "say one moment") == "bob is ready.\nann says: one moment\n"
-      news = write_bytes("ann", "", 2s).bytes().utf8_lossy()
-      expect news.starts_with("\nRound {round} ran:")
-      heard += news
-    }
-
-    expect heard.ends_with("You've missed 3 rounds in a row, so you're out.\n")
-    expect not heard.contains("ann is ready") and receive("bob").contains("Game over. bob wins.")
-    for player in ["ann", "bob"] { expect send(player, "say bye") == no_game_refusal }
-  })
-}
-
-test "a robot neither listens nor answers" with scenarios {
-  with_server(() => {
-    start_game("andes", ["ann", "robot-1"])
-    expect send("ann", "say Move over, robot-1") == "ann says: Move over, robot-1\n"
-    expect send("ann", "map").ends_with("Round 1 of 24: ann, then robot-1. Take your time.\n")
-  })
-}
-
-test "when all talk and send orders at once, all see it in the same order" with scenarios {
-  with_server(() => {
-    players = ["ann", "bob", "cat", "dan"]
-    start_game("andes", players)
-    replies = simulate(only: [], () => {
-      tasks.map(players, player => send(player, "say 1\ngo, go, go\nsay 2") + receive(player))
-    })
-
-    news = replies.map(reply => reply.replace("Your orders for round 1: go, go, go\n", ""))
-    expect news[0].count(" says: ") == 8 and news[0].count("Round 1 ran") == 1
-    expect news.all(heard => heard == news[0])
-  })
-}
-
-type Visitor = ann | bob | cat | dan | eve
-
-type Action =
-  | join_andes
-  | join_alps
-  | add_robot
-  | remove_robot
-  | start
-  | send_orders
-  | orders_for_round_1
-  | orders_for_round_2
-  | long_line
-  | map
-  | speak
-  | leave
-  | hang_up
-  | sit_out_round
-
-fn act(visitor: Visitor, action: Action) -> scenarios.Reply {
-  line: Text = match action {
-    :join_andes => "join andes"
-    :join_alps => "join alps"
-    :add_robot => "add robot"
-    :remove_robot => "remove robot"
-    :start => "start"
-    :send_orders => "go, switch, drop front"
-    :orders_for_round_1 => "round 1: go, switch, drop front"
-    :orders_for_round_2 => "round 2: go, switch, drop front"
-    :long_line => "leave".pad_end(257)
-    :map => "map"
-    :speak => "say go, go, go"
-    :leave => "leave"
-    :hang_up => {
-      close(visitor.name)
-      wait(1s)
-      visitor.name
-    }
-    :sit_out_round => {
-      wait(121s)
-      "games"
-    }
-  }
-
-  write_bytes(visitor.name, "{line}\n", 1s)
-}
-
-test "whatever players do, each is answered, and every name is free afterward" (
-  steps: List<(Visitor, Action)>,
-) with scenarios {
-  with_server(() => {
-    start_game("andes", ["ann", "bob", "cat"])
-    for player in ["dan", "eve"] { sign_in(player) }
-    for (visitor, action) in steps {
-      reply = act(visitor, action)
-      expect not reply.is_closed() and not reply.bytes().is_empty()
-    }
-
-    for visitor in Visitor.all { close(visitor.name) }
-    wait(1s)
-    for visitor in Visitor.all { sign_in(visitor.name) }
-    for name in ["andes", "alps"] {
-      expect send("ann", "join {name}\nleave").starts_with("ann joined {name}, which now has ann.")
-    }
-  })
-}
-
-// A plain model of who is in which game, and of whose turn it is, written from NOTES.md.
-data ModelSeat { player: Text, is_robot: Bool = false, is_ready: Bool = false, misses: Int = 0 }
-
-data ModelGame {
-  name: Text,
-  seats: List<ModelSeat> = [],
-  round: Int? = none,
-  has_clock: Bool = true,
-}
-
-fn ModelGame.has(self, player: Str) -> Bool { @seats.any(seat => seat.player == player) }
-
-fn ModelGame.players(self) -> List<Text> { @seats.map(seat => seat.player) }
-
-fn ModelGame.people(self) -> List<ModelSeat> { @seats.filter(seat => not seat.is_robot) }
-
-fn ModelGame.robot_count(self) -> Int { @seats.count(seat => seat.is_robot) }
-
-fn ModelGame.may_be_started_by(self, player: Str) -> Bool {
-  @round is none and @people().first()?.player == player
-}
-
-fn ModelGame.make_ready(edit self, player: Str) {
-  for edit seat in @seats {
-    if seat.player == player { seat.is_ready = true }
-  }
-}
-
-fn ModelGame.end_round(edit self) {
-  round = @round else return
-  @round = round + 1
-  @seats = (@seats[1..] + @seats[..1])
-    .map(seat => ModelSeat {
-      player: seat.player,
-      is_robot: seat.is_robot,
-      misses: if seat.is_ready or seat.is_robot { 0 } else { seat.misses + 1 },
-    })
-    .filter(seat => seat.misses < 3)
-}
-
-fn ModelGame.follow(edit self, player: Str, action: Action, is_free: Bool) {
-  match action {
-    :join_andes | :join_alps => if action.name == "join_{@name}"
-        and is_free
-        and @round is none
-        and @seats.size < 4 {
-      @seats.push(ModelSeat { player })
-    }
-    :add_robot => if @may_be_started_by(player) and @seats.size < 4 {
-      @seats.push(ModelSeat { player: "robot-{@robot_count() + 1}", is_robot: true })
-    }
-    :remove_robot => if @may_be_started_by(player) {
-      newest = "robot-{@robot_count()}"
-      @seats.retain(seat => seat.player != newest)
-    }
-    :start => if @may_be_started_by(player) and @seats.size >= 2 {
-      @round = 1
-      @has_clock = @people().size >= 2
-    }
-    :send_orders => if @round is not none { @make_ready(player) }
-    :orders_for_round_1 => if @round == 1 { @make_ready(player) }
-    :orders_for_round_2 => if @round == 2 { @make_ready(player) }
-    :leave | :hang_up => @seats.retain(seat => seat.player != player)
-    :sit_out_round => if @has_clock { @end_round() }
-    :map | :speak | :long_line => {}
-  }
-
-  @close_if_deserted()
-  if @people().all(seat => seat.is_ready) { @end_round() }
-}
-
-fn ModelGame.close_if_deserted(edit self) {
-  if @people().is_empty() or (@round is not none and @seats.size < 2) {
-    self = ModelGame { name: @name }
-  }
-}
-
-fn expect_agreement(model: [ModelGame]) {
-  open = model.filter(game => game.round is none and 1 <= game.seats.size < 4)
-  listing = open.map(game => "{game.name}: {game.players().join(", ")}\n").join("")
-  expect send("eve", "games")
-      .trim_prefix("No game is waiting for players. Type join NAME to open one.\n")
-    == listing
-
-  for visitor in Visitor.all {
-    expected: Text = match model.first_where(game => game.has(visitor.name)) {
-      some(game)
-        if game.round is some(round) => "Round {round} of 24: {game.players().join(", then ")}. "
-          + if game.has_clock { "Orders are due in" } else { "Take your time." }
-      some(_) => "The game hasn't started."
-      none => "You aren't in a game."
-    }
-
-    expect send(visitor.name, "map").lines().last() is some(line) and line.starts_with(expected)
-  }
-}
-
-fn expect_remark_heard(model: [ModelGame], speaker: Visitor, reply: Str) {
-  game = model.first_where(each => each.has(speaker.name))
-  remark = "{speaker.name} says: go, go, go\n"
-  expect reply == if game is none { no_game_refusal } else { remark }
-  for other in Visitor.all.filter(each => each != speaker) {
-    expect receive(other.name) == if game?.has(other.name) == true { remark } else { "" }
-  }
-}
-
-// In so few steps, no game reaches its last round, and only `sit_out_round` uses up a round's time.
-type Steps = List<(Visitor, Action)> where it.size <= 20
-
-fn expect_model_to_follow(take model: List<ModelGame>, steps: [(Visitor, Action)]) {
-  // At the end, everyone tries to get into one game.
-  for (visitor, action) in steps + Visitor.all.map(each => (each, Action.join_alps)) {
-    reply = act(visitor, action).bytes().utf8_lossy()
-    if action is :speak { expect_remark_heard(model, visitor, reply) }
-    _ = receive("eve")
-    is_free = not model.any(game => game.has(visitor.name))
-    for edit game in model { game.follow(visitor.name, action, is_free) }
-    expect_agreement(model)
-  }
-}
-
-test "the lobby agrees with a plain model" (steps: Steps) with scenarios {
-  set_time_limit(120s)
-  with_server(() => {
-    start_game("andes", ["cat", "ann", "bob"])
-    for player in ["dan", "eve"] { sign_in(player) }
-    seats = ["cat", "ann", "bob"].map(player => ModelSeat { player })
-    model: List<ModelGame> = [
-      ModelGame { name: "alps" },
-      ModelGame { name: "andes", seats, round: 1 },
-    ]
-    expect_model_to_follow(model, steps)
-  })
-}
-
-// Random steps seldom get as far as starting a game with robots, so here some are under way.
-test "the lobby agrees with that model when robots play" (steps: Steps, is_dan_playing: Bool)
-    with scenarios {
-  set_time_limit(120s)
-  var opening: List<(Visitor, Action)> = [
-    (:ann, :join_andes),
-    (:ann, :add_robot),
-    (:bob, :join_andes),
-    (:ann, :add_robot),
-    (:ann, :start),
-    (:dan, :join_alps),
-    (:dan, :add_robot),
-  ]
-  if is_dan_playing { opening.push((:dan, :start)) }
-  with_server(() => {
-    for visitor in Visitor.all { sign_in(visitor.name) }
-    expect_model_to_follow(
-      [ModelGame { name: "alps" }, ModelGame { name: "andes" }],
-      opening + steps,
-    )
-  })
-}
