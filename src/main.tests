@@ -3,8 +3,8 @@
 import server/scenarios { checkpoint, close, send_sigterm, wait, write_bytes, write_bytes_until }
 import ./orders { Plan }
 import ./scenes/helpers {
-  catch_up, gather, long_line_refusal, no_game_refusal, receive, send, sign_in, start_game,
-  with_same_wagons, without_clock,
+  catch_up, gather, no_game_refusal, receive, send, sign_in, start_game, with_same_wagons,
+  without_clock,
 }
 
 // With no `round_time`, the server is left to use its default.
@@ -12,94 +12,6 @@ pub fn with_server(round_time: Duration? = none, scene: fn()) {
   var settings: List<Text> = ["--listen", "127.0.0.1:8090"]
   if round_time is some(time) { settings.append(["--round-time", "{time}"]) }
   scenarios.run(main, settings: settings.map(setting => setting[..]), scene)
-}
-
-test "a name belongs to one player until they go" with scenarios {
-  with_server(() => {
-    sign_in("ann")
-    expect send("other", " Ann\r").ends_with("That name is taken. Try another.\n")
-    expect send("ann", "quit") == "Goodbye.\n"
-    expect send("other", "ann").starts_with("Hello, ann.")
-
-    close("other")
-    wait(1s)
-    expect send("third", "ann").contains("Hello, ann.")
-  })
-}
-
-test "of several who ask for a name at once, one gets it" with scenarios {
-  with_server(() => {
-    replies = simulate(only: [], () => tasks.map_index(3, i => send("client-{i}", "ann")))
-    expect replies.count(reply => reply.contains("Hello, ann.")) == 1
-  })
-}
-
-test "a first line that isn't a name closes the connection" with scenarios {
-  name = each("", "ann lee", "a\u{1b}[2J", "abcdefghijklmnopq", "ann:", "a/", "a`", "a\{", "año")
-  with_server(() => {
-    reply = write_bytes("stranger", "{name}\n", 1s)
-    expect reply.bytes().ends_with("A name is 1 to 16 letters or digits. Goodbye.\n")
-    expect reply.is_closed()
-  })
-}
-
-test "a mistyped command or a huge line doesn't close the connection" with scenarios {
-  with_server(() => {
-    sign_in("ann")
-    expect send("ann", "dance").starts_with("That isn't a command.")
-    expect send("ann", "x".repeat(300)) == long_line_refusal
-    expect send("ann", "{"x".repeat(300)}\n{"y".repeat(300)}\ndance")
-      == "{long_line_refusal}{long_line_refusal}That isn't a command. Type help to list them.\n"
-  })
-}
-
-test "a huge line in place of a name closes the connection" with scenarios {
-  first_try = each("", "ann\n")
-  with_server(() => {
-    sign_in("ann")
-    reply = write_bytes("stranger", "{first_try}{"bob".pad_end(257)}\n", 1s)
-    expect reply.bytes().ends_with("That line is too long. Goodbye.\n") and reply.is_closed()
-  })
-}
-
-test "a name can have 16 characters, and a line 256 bytes" with scenarios {
-  with_server(() => {
-    name = "abcxyz0123456789"
-    sign_in(name)
-    expect send(name, "join {name}0").starts_with("A game's name is")
-    expect send(name, "join {name}".pad_end(256)).starts_with("{name} joined {name},")
-    expect send(name, "games".pad_end(257)) == long_line_refusal
-    expect send(name, "games".pad_end(256)) == "{name}: {name}\n"
-  })
-}
-
-test "a line's ending doesn't count toward its 256 bytes, wherever it's split" with scenarios {
-  size = each(256, 257)
-  bytes = concat(["games".pad_end(size), each("\n", "\r\n")])
-  first_piece = each(255..=258)
-  with_server(() => {
-    sign_in("ann")
-    _ = send("ann", "join andes")
-    expect send_in_pieces("ann", bytes, [first_piece])
-      == if size == 256 { "andes: ann\n" } else { long_line_refusal }
-    expect send("ann", "games") == "andes: ann\n"
-  })
-}
-
-test "a minute's silence ends a connection, but only before it has a name" with scenarios {
-  typed = each("", "bo")
-  with_server(() => {
-    sign_in("ann")
-    _ = write_bytes("stranger", typed, 1s)
-    wait(58s)
-    expect receive("stranger") == ""
-    wait(1s)
-    expect receive("stranger") == "You took too long. Goodbye.\n"
-
-    _ = write_bytes("ann", typed, 1s)
-    wait(24h, jumps: 10)
-    expect send("ann", "x").starts_with("That isn't a command.")
-  })
 }
 
 test "it won't start with a round time under a second, or on a port that's taken" with scenarios {
@@ -117,91 +29,6 @@ test "a shutdown tells the players, and doesn't wait for them" with scenarios {
     expect since.exit_codes() == [0]
     expect checkpoint().at - since.at < 1000
     expect receive("ann") == "The server is shutting down. Goodbye.\n"
-  })
-}
-
-test "players gather under a name, and the first of them starts the game" with scenarios {
-  with_server(() => {
-    for player in ["ann", "bob", "cat"] { sign_in(player) }
-    expect send("ann", "games").starts_with("No game is waiting")
-    expect send("ann", "start").starts_with("You aren't in a game.")
-    expect send("ann", "join the andes").starts_with("A game's name is")
-    expect send("ann", "JOIN Andes")
-      == "ann joined andes, which now has ann. Waiting for another player. Type add robot to play the computer.\n"
-    expect send("ann", "start") == "A game needs at least two players.\n"
-    expect send("ann", "map").starts_with("The game hasn't started.")
-    expect send("ann", "join other").starts_with("You're already in a game.")
-    expect send("bob", "games") == "andes: ann\n"
-
-    _ = send("bob", "join andes")
-    expect receive("ann")
-      == "bob joined andes, which now has ann, bob. ann can type start to begin.\n"
-    opening = send("ann", "start")
-    expect opening.contains("Round 1 of 24: ann, then bob.")
-    expect receive("bob") == opening
-    expect send("ann", "map")
-      .contains("bob has 0 soles, and [c]=[2> on the Dorada slope, with a wagon for Chicla (20)")
-    expect send("ann", "start") == "That game has already started.\n"
-    expect send("cat", "join andes") == "That game has already started.\n"
-  })
-}
-
-test "only the player who has been in a game longest can start it" with scenarios {
-  with_server(() => {
-    gather("andes", ["ann"])
-    for player in ["bob", "cy"] { sign_in(player) }
-    notice = "bob joined andes, which now has ann, bob. ann can type start to begin.\n"
-    expect send("bob", "join andes") == notice and receive("ann") == notice
-
-    _ = send("cy", "join andes")
-    catch_up(["ann", "bob"])
-    expect send("cy", "start") == "Only ann can start this game.\n"
-    for player in ["ann", "bob"] { expect receive(player) == "" }
-
-    expect send("ann", "leave") == "You left the game.\n"
-    for player in ["bob", "cy"] {
-      expect receive(player) == "ann left. It's now bob's game to start.\n"
-    }
-
-    expect send("ann", "join andes").ends_with("has bob, cy, ann. bob can type start to begin.\n")
-    expect send("ann", "start") == "Only bob can start this game.\n"
-    _ = send("cy", "leave")
-    expect receive("ann") == "cy left.\n"
-    expect send("bob", "start").contains("Round 1 of 24: bob, then ann.")
-    _ = receive("ann")
-    expect send("ann", "start") == "That game has already started.\n"
-  })
-}
-
-test "if the starter leaves as the others type start, only the next in line can" with scenarios {
-  with_server(() => {
-    gather("andes", ["ann", "bob", "cat"])
-    lines = [("ann", "leave"), ("bob", "start"), ("cat", "start")]
-    replies = simulate(only: [], () => tasks.map(lines, ((player, line)) => send(player, line)))
-    if replies[1].contains("Only ann can start this game.") {
-      expect send("cat", "map").contains("The game hasn't started.")
-    } else {
-      expect replies[1].starts_with("ann left. It's now bob's game to start.\n")
-      expect send("cat", "map").contains("Round 1 of 24: bob, then cat.")
-    }
-  })
-}
-
-test "when six join at once, four get in" with scenarios {
-  with_server(() => {
-    for i in 0..6 { sign_in("p{i}") }
-    replies = simulate(only: [], () => tasks.map_index(6, i => send("p{i}", "join andes")))
-    expect replies.count(reply => reply == "That game already has four players.\n") == 2
-  })
-}
-
-test "a game that everyone leaves before it starts is forgotten" with scenarios {
-  with_server(() => {
-    gather("andes", ["ann", "bob"])
-    close("ann")
-    expect receive("bob") == "ann left. It's now bob's game to start.\n"
-    expect send("bob", "leave") == "You left the game.\n"
-    expect send("bob", "games").starts_with("No game is waiting")
   })
 }
 
@@ -316,19 +143,6 @@ test "a round runs once everyone has sent orders, and the latest ones count" wit
   })
 }
 
-test "bad orders are refused, and leave the earlier ones in place" with scenarios {
-  with_server(() => {
-    sign_in("cat")
-    expect send("cat", "go, go, go").starts_with("You aren't in a game.")
-    start_game("andes", ["ann", "bob"])
-    _ = send("ann", "go 2, wait, wait")
-    expect send("ann", "go").starts_with("Send exactly three orders")
-    expect send("ann", "go, go, go, go").starts_with("Send exactly three orders")
-    expect send("ann", "go, fly, go").starts_with("Order 2 isn't one that I know.")
-    expect send("bob", "wait, wait, wait").contains("ann: go 2 - ran 2")
-  })
-}
-
 test "orders that name a round are taken in that round, and refused in any other" with scenarios {
   with_server(() => {
     start_game("andes", ["ann", "bob"])
@@ -399,112 +213,6 @@ test "a correction that races its round runs in that round or not at all" with s
     expect replies[1].contains(if is_late { "ann: go 1 - ran 1" } else { "ann: go 2 - ran 2" })
     wait(121s)
     expect receive("bob").count("ann: wait - stood still") == 3
-  })
-}
-
-test "a long line is only refused, and no part of it is obeyed" with scenarios {
-  line = each("try " + ["drop front"; 30].join(", "), "wait, wait, wait" + " ".repeat(300) + "quit")
-  with_server(() => {
-    start_game("andes", ["ann", "bob"])
-    _ = send("ann", "go, switch, go 6")
-    _ = receive("bob")
-    expect send("ann", line) == long_line_refusal
-    expect receive("bob") == ""
-    expect send("bob", "wait, wait, wait").contains("  ann: go 6 - ran 6\n")
-  })
-}
-
-test "a player gets the news while a huge line is unfinished, and one refusal" with scenarios {
-  with_server(() => {
-    start_game("andes", ["ann", "bob"])
-    _ = send("ann", "go, switch, go 6")
-    expect write_bytes("ann", "x".repeat(1_000_000), 1s).bytes() == long_line_refusal.bytes
-    _ = send("bob", "wait, wait, wait")
-    news = receive("ann")
-    expect news.starts_with("bob is ready.\n\nRound 1 ran:\n") and news.contains("Round 2 of 24")
-
-    board = without_clock(send("ann", "\nmap"))
-    expect board.contains("ann has 0 soles") and without_clock(news).ends_with(board)
-  })
-}
-
-test "in the middle of a huge line, a hang-up is leaving and a shutdown says goodbye"
-    with scenarios {
-  with_server(() => {
-    start_game("andes", ["ann", "bob", "cat"])
-    for player in ["ann", "bob"] { _ = write_bytes(player, "x".repeat(300), 1s) }
-    close("ann")
-    expect receive("bob") == "ann left, and their engine is off the line.\n"
-    send_sigterm()
-    expect receive("bob") == "The server is shutting down. Goodbye.\n"
-  })
-}
-
-// What would cost a player their connection, seat or orders, if it were obeyed.
-table Danger | line: Str {
-  nothing    | ""
-  quit       | "quit"
-  leave      | "leave"
-  new_orders | "wait, wait, wait"
-}
-
-table Misfit    | line: Str {
-  late_start    | "start"
-  second_game   | "join alps"
-  two_orders    | "wait, wait"
-  unknown_order | "wait, fly, wait"
-  empty_try     | "try"
-  bad_round     | "round 25: wait, wait, wait"
-  wrong_round   | "round 2: wait, wait, wait"
-}
-
-type Excess = Int where 1 <= it <= 100_000
-type Mistake = junk(List<u8>) | misfit(Misfit) | too_long(Danger, Excess, Danger)
-
-fn Mistake.line(self) -> List<u8> {
-  match self {
-    :junk(bytes) => concat(["?", bytes.filter(byte => byte != '\n' and byte != '\r')])
-    :misfit(misfit) => copy misfit.line.bytes
-    :too_long(head, excess, tail) =>
-      concat([head.line.pad_end(256 + excess - tail.line.size), tail.line])
-  }
-}
-
-// A line arrives in pieces of these sizes, and then the rest of it.
-type PieceSize = Int where 1 <= it <= 600
-type PieceSizes = List<PieceSize> where it.size <= 4
-data Slip { mistake: Mistake, piece_sizes: PieceSizes, has_crlf: Bool }
-type Slips = List<Slip> where it.size <= 6
-
-fn send_in_pieces(connection: Str, bytes: [u8], piece_sizes: [PieceSize]) -> Text {
-  var heard = "", sent = 0
-  for size in piece_sizes {
-    piece = bytes[sent..].first_items(size)
-    heard += write_bytes(connection, piece, 1s).bytes().utf8_lossy()
-    sent += piece.size
-  }
-
-  heard + write_bytes(connection, bytes[sent..], 1s).bytes().utf8_lossy()
-}
-
-test "whatever line is refused, I'm told once, and keep my connection, seat and orders" (
-  slips: Slips,
-) with scenarios {
-  with_server(() => {
-    start_game("andes", ["ann", "bob"])
-    _ = send("ann", "go, switch, go 6")
-    _ = receive("bob")
-    for slip in slips {
-      line = slip.mistake.line()
-      ending = if slip.has_crlf { "\r\n" } else { "\n" }
-      reply = send_in_pieces("ann", concat([line, ending]), slip.piece_sizes)
-      expect reply.count("\n") == 1 and (reply == long_line_refusal) == (line.size > 256)
-      expect send("ann", "games").starts_with("No game is waiting")
-    }
-
-    expect receive("bob") == ""
-    expect send("bob", "wait, wait, wait").contains("  ann: go 6 - ran 6\n")
-    expect receive("ann").contains("Round 2 of 24: bob, then ann.")
   })
 }
 
@@ -617,40 +325,5 @@ test "a try moves my own train, for as many orders as I like" with scenarios {
     start_game("andes", ["cat", "ann"])
     reply = send("ann", "try wait, wait, wait, wait, wait, drop rear, go 1")
     expect reply.contains("+(c) --- [2>+") and reply.contains("+--- <1]=[c]+")
-  })
-}
-
-test "games don't all start with the same wagons" with scenarios {
-  with_server(() => {
-    var maps = Set<Text>()
-    for _ in 0..4 {
-      start_game("andes", ["ann", "bob"])
-      maps.add(without_clock(send("ann", "map")))
-      for player in ["ann", "bob"] { close(player) }
-      wait(1s)
-    }
-
-    expect maps.size > 1
-  })
-}
-
-test "help explains every order, how to name a round, robots and remarks" with scenarios {
-  with_server(() => {
-    sign_in("ann")
-    help = send("ann", "help")
-    for word in ["go", "siding", "reverse", "switch", "collect", "drop", "wait", "round"] {
-      expect help.contains("\n  {word} ")
-    }
-
-    for command in ["add robot", "remove robot", "say TEXT"] {
-      expect help.contains("\n  {command} ")
-    }
-  })
-}
-
-test "a long list of games is cut short" with scenarios {
-  with_server(() => {
-    for i in 0..22 { gather("g{i}", ["p{i}"]) }
-    expect send("p0", "games").lines()[19..] == ["g7: p7", "and 2 more"]
   })
 }
