@@ -1,26 +1,13 @@
 // On the built server, floods a player who isn't keeping up with the largest remarks that there
 // are, and checks that her orders still count, and that she gets every report. Then it checks what
 // someone misses while their socket is backed up.
-import exec
-import net
-import settings
 import tasks
 import unix
+import ./harness { Server, read_until, start_server }
 
-// Reads until the server has sent `wanted`, and returns all that arrived.
-fn read_until(client: net.Conn, wanted: Str) -> List<u8> {
-  var received = List<u8>()
-  while not received.contains(wanted) {
-    bytes = tasks.limit_waits(20s, () => client.next()) else panic("the server hung up too soon")
-    received.extend(bytes)
-  }
-
-  received
-}
-
-fn check_far_behind(port: net.Port) {
-  cat = net.connect("127.0.0.1", port)
-  dan = net.connect("127.0.0.1", port)
+fn check_far_behind(server: Server) {
+  cat = server.connect()
+  dan = server.connect()
   cat.add("cat\njoin alps\n".bytes)
   _ = read_until(cat, "cat joined")
   dan.add("dan\njoin alps\n".bytes)
@@ -46,15 +33,9 @@ fn main() {
   // Windows doesn't say how much a client has yet to accept.
   if Process.system() is :windows { return }
 
-  program = Env.get("PROGRAM") else panic("PROGRAM isn't set")
-  port = settings.port("PORT") else panic("PORT isn't set")
-  command = exec.any_program(program, ["--listen", "127.0.0.1:{port}"])
-  :started(server) = exec.start(command, exec.Start { output: :pipe, error: :inherit })
-    else panic("the server didn't start")
-  if Exec.stream(server, :output)?.next() is none { panic("the server didn't start") }
-
-  ann = net.connect("127.0.0.1", port)
-  bob = net.connect("127.0.0.1", port)
+  server = start_server()
+  ann = server.connect()
+  bob = server.connect()
   ann.add("ann\njoin andes\n".bytes)
   _ = read_until(ann, "ann joined")
   bob.add("bob\njoin andes\n".bytes)
@@ -88,6 +69,6 @@ fn main() {
   bob.add("say Sorry\n".bytes)
   _ = read_until(ann, "bob says: Sorry\n")
 
-  check_far_behind(port)
-  _ = exec.stop(server, :term, 10s)
+  check_far_behind(server)
+  server.stop()
 }

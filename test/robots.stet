@@ -1,8 +1,7 @@
 // Plays a hundred games of one person and three robots at once on the built server, and checks that
 // every reply comes within two seconds.
-import exec
 import net
-import settings
+import ./harness { read_until, start_server }
 
 const game_count = 100
 const max_reply_time = 2s
@@ -12,26 +11,14 @@ const max_reply_time = 2s
 fn time_replies(clients: [net.Conn], line: fn(Int) -> Text, wanted: Str) -> Duration {
   start = Clock.monotonic()
   for i, client in clients { client.add("{line(i)}\n".bytes) }
-  for client in clients {
-    var received = List<u8>()
-    while not received.contains(wanted) {
-      received.extend(client.next() else panic("the server hung up too soon"))
-    }
-  }
-
+  for client in clients { _ = read_until(client, wanted) }
   Clock.monotonic() - start
 }
 
 fn main() {
-  program = Env.get("PROGRAM") else panic("PROGRAM isn't set")
-  port = settings.port("PORT") else panic("PORT isn't set")
-  command = exec.any_program(program, ["--listen", "127.0.0.1:{port}"])
-  :started(server) = exec.start(command, exec.Start { output: :pipe, error: :inherit })
-    else panic("the server didn't start")
-  if Exec.stream(server, :output)?.next() is none { panic("the server didn't start") }
-
+  server = start_server()
   var clients = List<net.Conn>()
-  for _ in 0..game_count { clients.push(net.connect("127.0.0.1", port)) }
+  for _ in 0..game_count { clients.push(server.connect()) }
   robots = "\nadd robot".repeat(3)
   var times: List<Duration> = [
     time_replies(clients, i => "player{i}\njoin game{i}{robots}", "robot-3 joined"),
@@ -53,5 +40,5 @@ fn main() {
   slowest = times.max() else panic("nothing was timed")
   Console.print("The slowest reply took at most {slowest}.")
   if slowest > max_reply_time { panic("a reply took over two seconds") }
-  _ = exec.stop(server, :term, 10s)
+  server.stop()
 }
