@@ -157,30 +157,3 @@ test "missed rounds that aren't in a row don't add up" {
     expect not game.absent_players().has("bob")
   }
 }
-
-// What each robot earns on average over a hundred games, beside a person who only waits.
-fn average_earnings(robot_count: Int) -> List<Int> {
-  var totals = List.filled(robot_count, 0)
-  for seed in 0..100 {
-    var game = Game(players(1) + robot_names[..robot_count], u64(seed))
-    while not game.is_over() {
-      game.submit_for_robots()
-      game.send("ann", "wait, wait, wait")
-      _ = game.play_round()
-    }
-
-    for i in 0..robot_count { totals[i] += game.railway.earnings(i + 2) }
-  }
-
-  totals.map(total => total / 100)
-}
-
-test "a lone robot averages at least 180 soles" {
-  set_time_limit(120s)
-  expect average_earnings(1)[0] >= 180
-}
-
-test "three robots average at least 85 soles each" {
-  set_time_limit(120s)
-  expect average_earnings(3).all(average => average >= 85)
-}

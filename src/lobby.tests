@@ -26,7 +26,9 @@ test "news of a gathering fills at most half an outbox, but my own join is alway
   expect lobby.take_outbox("ann").text.ends_with("bob left.\n") == is_told
 }
 
-// All that a player is sent in a short game. His rival's name, and the game's, is "says".
+// All that Bob is sent in a short game. His rival and the game are both named "says", so that other
+// lines look like remarks, as "says: says, bob" does in the list of games. Code that picked out
+// chatter by its wording would drop those too.
 fn bobs_messages(does_rival_speak: Bool) -> Outbox {
   var lobby = Lobby { round_time: 2m }, tx = Tx.for_test()
   expect lobby.arrive("says") and lobby.arrive("bob")

@@ -9,8 +9,16 @@ fn two_trains() -> Railway {
   railway
 }
 
-fn Railway.obey(edit self, engine: Engine, all: [Order]) {
-  for order in all { _ = @carry_out(engine, order) }
+// Carries out any number of orders, written as a player would type them.
+pub fn obey(edit railway: Railway, engine: Engine, line: Str) {
+  for order in orders.parse(line) { _ = railway.carry_out(engine, order) }
+}
+
+// The train from west to east: E is the engine, and a letter is a wagon's destination.
+fn Railway.makeup(self, engine: Engine) -> Text {
+  @trains[engine].vehicles
+    .map(vehicle => if vehicle is :wagon(wagon) { wagon.destination.letter } else { "E" })
+    .join("")
 }
 
 test "a train runs as far as it's told, or to the buffers" {
@@ -32,9 +40,9 @@ test "reversing changes which end leads, and nothing else" {
 
 test "a train changes slopes only once its last wagon is in the dead end" {
   var railway = two_trains()
-  railway.obey(1, [:go(5)])
+  obey(edit railway, 1, "go 5")
   expect railway.carry_out(1, :change_slope) == :not_in_dead_end
-  railway.obey(1, [:go(1)])
+  obey(edit railway, 1, "go 1")
   expect railway.carry_out(1, :change_slope) == :changed_slope(:chicla)
   expect railway.trains[1].heading == :east
   expect railway.carry_out(1, :change_slope) == :changed_slope(:belen)
@@ -43,16 +51,16 @@ test "a train changes slopes only once its last wagon is in the dead end" {
 
 test "a train is halted by one from the other slope, and they can pass if both fit" {
   var railway = two_trains()
-  railway.obey(1, [:go(none), :change_slope])
+  obey(edit railway, 1, "go, switch")
   expect railway.carry_out(2, :go(none)) == :ran(6, :train(1))
   expect railway.carry_out(1, :go(none)) == :ran(0, :train(2))
-  railway.obey(2, [:change_slope, :go(2)])
+  obey(edit railway, 2, "switch, go 2")
   expect railway.carry_out(1, :go(8)) == :ran(8, none)
 }
 
 test "a train passes another by the siding" {
   var railway = two_trains()
-  railway.obey(1, [:go(none), :change_slope])
+  obey(edit railway, 1, "go, switch")
   expect railway.carry_out(1, :siding(none)) == :ran(8, none)
   expect railway.carry_out(1, :siding(none)) == :no_siding_ahead
   expect railway.carry_out(1, :go(none)) == :ran(7, :buffers)
@@ -60,7 +68,7 @@ test "a train passes another by the siding" {
 
 test "a train that's past the points can't hop into the siding" {
   var railway = two_trains()
-  railway.obey(1, [:go(none), :change_slope])
+  obey(edit railway, 1, "go, switch")
   expect railway.carry_out(1, :go(none)) == :ran(6, :train(2))
   expect railway.carry_out(1, :siding(none)) == :no_siding_ahead
   expect railway.carry_out(1, :siding(3)) == :ran(0, :train(2))
@@ -68,7 +76,7 @@ test "a train that's past the points can't hop into the siding" {
 
 test "the order chooses the lane, whichever the train took last" {
   var railway = two_trains()
-  railway.obey(1, [:go(3), each(Order.go(1), Order.siding(1)), :change_ends])
+  obey(edit railway, 1, "go 3, {each("go", "siding")} 1, reverse")
   (order, track) = each((Order.go(2), Track.main(:belen)), (Order.siding(2), Track.siding(:belen)))
   expect railway.carry_out(1, order) == :ran(2, none)
   expect railway.trains[1].place_of_end(:east) == Place { track, column: 8 }
@@ -76,23 +84,16 @@ test "the order chooses the lane, whichever the train took last" {
 
 test "heading away from the village, siding acts as go, but only with a number" {
   var railway = two_trains()
-  railway.obey(1, [:go(3)])
+  obey(edit railway, 1, "go 3")
   expect railway.carry_out(1, :siding(none)) == :no_siding_ahead
   expect railway.carry_out(1, :siding(2)) == :ran(2, none)
   expect railway.trains[1].columns() == Span { first: 4, last: 5 }
 }
 
-// The train from west to east: E is the engine, and a letter is a wagon's destination.
-fn Railway.makeup(self, engine: Engine) -> Text {
-  @trains[engine].vehicles
-    .map(vehicle => if vehicle is :wagon(wagon) { wagon.destination.letter } else { "E" })
-    .join("")
-}
-
 test "a wagon is paid for in its own village, on either lane" {
   var railway = two_trains()
-  railway.obey(2, [:change_ends, :go(none)])
-  railway.obey(1, [:go(none), :change_slope, each(Order.go(6), Order.siding(6))])
+  obey(edit railway, 2, "reverse, go")
+  obey(edit railway, 1, "go, switch, {each("go", "siding")} 6")
 
   // The wagon leads now, and has just reached the village.
   expect railway.carry_out(1, :drop(:rear)) == :nothing_to_drop
@@ -103,7 +104,7 @@ test "a wagon is paid for in its own village, on either lane" {
 
 test "a wagon that's dropped short of its village, or in another, stays and blocks the line" {
   var railway = two_trains()
-  railway.obey(1, [:go(none), :change_slope, :go(5)])
+  obey(edit railway, 1, "go, switch, go 5")
   expect railway.carry_out(1, :drop(:front)) is :dropped(_)
   expect railway.carry_out(1, :go(none)) == :ran(0, :wagon)
   expect railway.carry_out(2, :drop(:rear)) is :dropped(_)
@@ -112,10 +113,10 @@ test "a wagon that's dropped short of its village, or in another, stays and bloc
 
 test "a rival can collect a dropped wagon, but not a coupled one" {
   var railway = two_trains()
-  railway.obey(1, [:go(none), :change_slope, :go(5)])
-  railway.obey(2, [:go(none)])
+  obey(edit railway, 1, "go, switch, go 5")
+  obey(edit railway, 2, "go")
   expect railway.carry_out(2, :collect(:front)) == :nothing_to_collect
-  railway.obey(1, [:drop(:front)])
+  obey(edit railway, 1, "drop front")
   expect railway.carry_out(2, :collect(:rear)) == :nothing_to_collect
   expect railway.carry_out(2, :collect(:front)) is :collected(_)
   expect (railway.makeup(1), railway.makeup(2)) == ("E", "cEa")
@@ -125,9 +126,9 @@ test "a rival can collect a dropped wagon, but not a coupled one" {
 test "a wagon in the siding can't be collected from the main line" {
   var railway = two_trains()
   railway.add_wagon(:belen, :espinar, 40)
-  railway.obey(1, [:change_ends, :go(1)])
+  obey(edit railway, 1, "reverse, go 1")
   expect railway.carry_out(1, :collect(:rear)) == :nothing_to_collect
-  railway.obey(1, [:go(1), :change_ends])
+  obey(edit railway, 1, "go 1, reverse")
   expect railway.carry_out(1, :siding(none)) == :ran(1, :wagon)
   expect railway.carry_out(1, :collect(:front)) is :collected(_)
   expect railway.makeup(1) == "eEc"
@@ -139,38 +140,38 @@ test "at the points, the siding's wagon is collected before the main line's" {
   railway.add_wagon(:belen, :espinar, 40)
 
   // This leaves a wagon on each track of column 8, and the engine on column 7.
-  railway.obey(1, [:go(2), :drop(:rear), :change_ends, :siding(none), :collect(:front)])
-  railway.obey(1, [:change_ends, :go(1), :drop(:rear)])
+  obey(edit railway, 1, "go 2, drop rear, reverse, siding, collect front")
+  obey(edit railway, 1, "reverse, go 1, drop rear")
   expect railway.loose.keys().map(place => place.column) == [8, 8]
 
   // It doesn't matter which track the engine last tried.
-  railway.obey(1, [:change_ends, each(Order.go(1), Order.siding(1)), :collect(:front)])
+  obey(edit railway, 1, "reverse, {each("go", "siding")} 1, collect front")
   expect railway.makeup(1) == "Ee"
 
   // Once that one is out of the way, the main line's can be reached.
-  railway.obey(1, [:go(2), :drop(:front), :change_ends, :go(2), :collect(:rear)])
+  obey(edit railway, 1, "go 2, drop front, reverse, go 2, collect rear")
   expect railway.makeup(1) == "Ec"
 }
 
 test "a train that's longer than the dead end can't change slopes there" {
   var railway = two_trains()
-  railway.obey(1, [:go(3), :change_ends])
+  obey(edit railway, 1, "go 3, reverse")
   for _ in 0..2 {
     railway.add_wagon(:belen, :arani, 20)
-    railway.obey(1, [:siding(none), :collect(:front), :change_ends, :go(2), :change_ends])
+    obey(edit railway, 1, "siding, collect front, reverse, go 2, reverse")
   }
 
   expect railway.makeup(1) == "Ecaa"
-  railway.obey(1, [:go(none)])
+  obey(edit railway, 1, "go")
   expect railway.carry_out(1, :change_slope) == :not_in_dead_end
-  railway.obey(1, [:change_ends, :go(none)])
+  obey(edit railway, 1, "reverse, go")
   expect railway.carry_out(1, :change_slope) == :changed_slope(:chicla)
 }
 
 test "an engine that's taken off leaves its wagons where they stood, unpaid" {
   var railway = two_trains()
   railway.add_wagon(:belen, :belen, 40)
-  railway.obey(1, [:change_ends, :go(2), :change_ends, :siding(none), :collect(:front)])
+  obey(edit railway, 1, "reverse, go 2, reverse, siding, collect front")
   railway.remove_engine(1)
   expect railway.trains.keys() == [2]
   expect railway.loose.map((place, wagon) => (place, wagon.destination)) == [

@@ -1,3 +1,5 @@
+import ./railway { obey }
+
 fn play(edit game: Game, ann: Str, bob: Str) -> Text {
   game.submit("ann", orders.parse(ann))
   game.submit("bob", orders.parse(bob))
@@ -40,11 +42,8 @@ test "the board lists trains by engine, their wagons from west to east, and then
   railway.add_wagon(:belen, :espinar, 40)
   railway.add_wagon(:chicla, :arani, 30)
   railway.add_wagon(:arani, :espinar, 50)
-  for order in orders.parse("go 3, reverse, siding, collect front") {
-    _ = railway.carry_out(1, order)
-  }
-
-  _ = railway.carry_out(2, :drop(:rear))
+  obey(edit railway, 1, "go 3, reverse, siding, collect front")
+  obey(edit railway, 2, "drop rear")
 
   expect describe_line(railway, [(2, "bob"), (1, "cat")]).lines()[12..] == [
     "cat has 0 soles, and [1]=[c]=[e> on the Belen slope, with wagons for Chicla (20), Espinar (40)",

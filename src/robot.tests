@@ -1,17 +1,33 @@
 import random
 import tasks
-import ./game { Game }
+import ./game { Game, Move, robot_names }
+import ./railway { obey }
 import ./track { Slope, Track }
-
-fn Railway.obey(edit self, engine: Engine, line: Str) {
-  for order in orders.parse(line) { _ = @carry_out(engine, order) }
-}
 
 // Lets a robot drive for a round, with nobody else moving, and returns its orders.
 fn Railway.drive(edit self, engine: Engine) -> Text {
   line = orders.to_line(choose_orders(self, engine))
-  @obey(engine, line)
+  obey(edit self, engine, line)
   line
+}
+
+// Plays a whole game of robots beside Ann, who only waits after her `opening`. `watch` is given the
+// line as each round opened, and that round's moves. Returns the game as it ended.
+fn play_beside_ann(
+  robot_count: Int,
+  seed: Int,
+  opening: Str = "wait, wait, wait",
+  watch: fn(Railway, [Move]),
+) -> Game {
+  var game = Game(["ann"] + robot_names[..robot_count], u64(seed))
+  while not game.is_over() {
+    opened = copy game.railway
+    game.submit_for_robots()
+    game.submit("ann", orders.parse(if game.round == 1 { opening } else { "wait, wait, wait" }))
+    watch(opened, game.play_round())
+  }
+
+  game
 }
 
 fn delivers(take railway: Railway, engine: Engine, all: [Order]) -> Bool {
@@ -74,9 +90,9 @@ test "a robot delivers a wagon that it can only couple by stopping just past the
   railway.add_wagon(:chicla, :arani, 30)
 
   // In Chicla's siding, this leaves its own wagon on column 10, behind Arani's on column 8.
-  railway.obey(1, "reverse, go 2, reverse, siding, collect front, go 1")
+  obey(edit railway, 1, "reverse, go 2, reverse, siding, collect front, go 1")
   railway.remove_engine(1)
-  railway.obey(2, "go, switch")
+  obey(edit railway, 2, "go, switch")
   expect orders.to_line(choose_orders(railway, 2)) == "go 10, collect rear, drop rear"
 }
 
@@ -84,7 +100,7 @@ test "a robot goes on to a second delivery in the same round" {
   var railway = Railway()
   railway.add_train(1, :belen, :belen, 20)
   railway.add_wagon(:belen, :belen, 30)
-  railway.obey(1, "go 3, reverse, siding, collect front, reverse, go 1, reverse")
+  obey(edit railway, 1, "go 3, reverse, siding, collect front, reverse, go 1, reverse")
   expect orders.to_line(choose_orders(railway, 1)) == "drop front, go 1, drop front"
 }
 
@@ -93,7 +109,7 @@ test "a robot passes up a fare that a train blocks, and goes for one that it can
   railway.add_train(1, :belen, :chicla, 20)
   railway.add_train(2, :dorada, :arani, 40)
   railway.add_wagon(:chicla, :espinar, 30)
-  railway.obey(1, "go 2")
+  obey(edit railway, 1, "go 2")
   for _ in 0..4 { _ = railway.drive(2) }
   expect railway.deliveries.map(delivery => delivery.wagon.destination) == [Slope.espinar]
 }
@@ -101,10 +117,10 @@ test "a robot passes up a fare that a train blocks, and goes for one that it can
 test "a robot that's too long for a dead end leaves a wagon behind" {
   var railway = Railway()
   railway.add_train(1, :belen, :arani, 20)
-  railway.obey(1, "go 3, reverse")
+  obey(edit railway, 1, "go 3, reverse")
   for _ in 0..2 {
     railway.add_wagon(:belen, :arani, 20)
-    railway.obey(1, "siding, collect front, reverse, go 2, reverse")
+    obey(edit railway, 1, "siding, collect front, reverse, go 2, reverse")
   }
 
   expect railway.trains[1].vehicles.size == 4
@@ -114,13 +130,9 @@ test "a robot that's too long for a dead end leaves a wagon behind" {
 
 test "in a whole game beside a person who waits, a robot never misses a delivery" {
   set_time_limit(120s)
-  var game = Game(["ann", "robot-1"], u64(each(0..3)))
-  while not game.is_over() {
-    is_in_reach = can_deliver_in_three(game.railway, 2)
-    game.submit_for_robots()
-    game.submit("ann", [:wait, :wait, :wait])
-    expect game.play_round().any(move => move.outcome is :delivered(_)) == is_in_reach
-  }
+  game = play_beside_ann(robot_count: 1, seed: each(0..3), (railway, moves) => {
+    expect moves.any(move => move.outcome is :delivered(_)) == can_deliver_in_three(railway, 2)
+  })
 
   expect game.leaders() == ["robot-1"]
 }
@@ -129,8 +141,8 @@ test "a robot whose every fare is blocked pulls into a village, and the other tr
   var railway = Railway()
   railway.add_train(1, :belen, :chicla, 20)
   railway.add_train(2, :chicla, :arani, 30)
-  railway.obey(1, "go, switch, go 4")
-  railway.obey(2, "go")
+  obey(edit railway, 1, "go, switch, go 4")
+  obey(edit railway, 2, "go")
   expect railway.drive(2) == "reverse, go 1, wait"
   expect railway.carry_out(1, :siding(6)) == :ran(6, none)
   for _ in 0..3 { _ = railway.drive(2) }
@@ -141,12 +153,12 @@ test "a robot that can't get to a village still backs away from a train that it 
   var railway = Railway()
   railway.add_train(1, :belen, :chicla, 20)
   railway.add_train(2, :chicla, :arani, 30)
-  railway.obey(1, "go, switch, go 3")
-  railway.obey(2, "go")
+  obey(edit railway, 1, "go, switch, go 3")
+  obey(edit railway, 2, "go")
 
   // This closes the way back to Belen's village.
   railway.add_train(3, :belen, :chicla, 20)
-  railway.obey(3, "go 4")
+  obey(edit railway, 3, "go 4")
   expect railway.drive(1) == "reverse, go 3, wait"
   expect railway.drive(1) == "wait, wait, wait"
 }
@@ -155,9 +167,9 @@ test "two robots that meet nose to nose get past each other, wherever they meet"
   var railway = Railway()
   railway.add_train(1, :belen, :dorada, 30)
   railway.add_train(2, :chicla, :arani, 30)
-  railway.obey(2, "reverse, go, reverse")
-  railway.obey(1, "go, switch, go {each(1..=13)}")
-  railway.obey(2, "go")
+  obey(edit railway, 2, "reverse, go, reverse")
+  obey(edit railway, 1, "go, switch, go {each(1..=13)}")
+  obey(edit railway, 2, "go")
   for round in 0..8 {
     engines: [Engine; 2] = if round % 2 == 0 { [1, 2] } else { [2, 1] }
     plans = engines.map(engine => choose_orders(railway, engine))
@@ -184,8 +196,8 @@ test "at the points, a robot notices a train on either lane, whichever it took l
   var railway = Railway()
   railway.add_train(1, :belen, :chicla, 20)
   railway.add_train(2, :chicla, :arani, 30)
-  railway.obey(2, "go 1")
-  railway.obey(1, "go, switch, {each("go 5", "siding 5")}")
+  obey(edit railway, 2, "go 1")
+  obey(edit railway, 1, "go, switch, {each("go 5", "siding 5")}")
   expect Trial { railway, engine: 1 }.touches_train()
 }
 
@@ -211,7 +223,7 @@ fn jammed_lines(seed: u64) -> List<Railway> {
       "siding, collect front, {run}",
       "drop rear, {run}",
     ]
-    railway.obey(rng.between(1, count), moves[rng.below(moves.size)])
+    obey(edit railway, rng.between(1, count), moves[rng.below(moves.size)])
     lines.push(railway)
   }
 
@@ -275,8 +287,8 @@ test "a robot that has given way moves again when a wagon appears beside it" {
   var railway = Railway()
   railway.add_train(1, :belen, :chicla, 20)
   railway.add_train(2, :dorada, :chicla, 20)
-  railway.obey(1, "go, switch, go 2")
-  railway.obey(2, "go, switch, go 8, drop front")
+  obey(edit railway, 1, "go, switch, go 2")
+  obey(edit railway, 2, "go, switch, go 8, drop front")
   expect railway.drive(2) == "wait, wait, wait"
 
   railway.add_wagon(:chicla, :arani, 30)
@@ -320,15 +332,29 @@ test "a robot that gives way leaves a track empty, if any three orders would" (s
 test "in 300 games, a robot makes room for a person who waits at the foot of Chicla's slope" {
   set_time_limit(120s)
   for seed in 0..300 {
-    var game = Game(["ann", "robot-1"], u64(seed))
-    while not game.is_over() {
-      expect_to_give_way(game.railway, 2)
-      game.submit_for_robots()
-      game.submit(
-        "ann",
-        if game.round == 1 { [:go(none), :change_slope, :go(2)] } else { [:wait, :wait, :wait] },
-      )
-      _ = game.play_round()
-    }
+    _ = play_beside_ann(robot_count: 1, seed, opening: "go, switch, go 2", (railway, _) => {
+      expect_to_give_way(railway, 2)
+    })
   }
+}
+
+// What each robot earns on average over a hundred games, beside a person who only waits.
+fn average_earnings(robot_count: Int) -> List<Int> {
+  var totals = List.filled(robot_count, 0)
+  for seed in 0..100 {
+    game = play_beside_ann(robot_count, seed, (_, _) => {})
+    for i in 0..robot_count { totals[i] += game.railway.earnings(i + 2) }
+  }
+
+  totals.map(total => total / 100)
+}
+
+test "a lone robot averages at least 180 soles" {
+  set_time_limit(120s)
+  expect average_earnings(1)[0] >= 180
+}
+
+test "three robots average at least 85 soles each" {
+  set_time_limit(120s)
+  expect average_earnings(3).all(average => average >= 85)
 }
