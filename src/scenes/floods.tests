@@ -3,7 +3,7 @@ import net
 import shared_state
 import tasks
 import server/listener
-import server/scenarios { wait, write_bytes }
+import server/scenarios { close, wait, write_bytes }
 import ../lobby { Shared }
 import ../main { with_server }
 import ../talk
@@ -41,10 +41,8 @@ fn repeat_for(time: Duration, action: fn()) {
   while Clock.monotonic() < end { action() }
 }
 
-// Bob joins andes, and then Ann does. He says 200 lines of 256 bytes, and then types `ending`.
-// Returns the lines.
+// Bob says 200 lines of 256 bytes, and then types `ending`. Returns the lines.
 fn talk_too_much(ending: Str) -> List<Text> {
-  gather("andes", ["bob", "ann"])
   texts = List.filled_by(200, i => "{i}".pad_end(245, 'x'))
   remarks = texts.map(text => "bob says: {text}\n")
   expect send("bob", texts.map(text => "say {text}\n").join("") + ending)
@@ -104,6 +102,7 @@ test "a player whose outbox overflows is sent what fitted, and cut off" with sce
 
 test "I'm told only as many of others' remarks as my allowance has room for" with scenarios {
   with_server(() => {
+    gather("andes", ["bob", "ann"])
     remarks = talk_too_much("")
     expect receive("ann") == remarks[..64].join("")
     expect send("ann", "say enough") == "ann says: enough\n"
@@ -118,6 +117,7 @@ test "I'm told only as many of others' remarks as my allowance has room for" wit
 test "with my allowance spent, I'm still told that the game is mine to start" with scenarios {
   ending = each("leave", "quit")
   with_server(() => {
+    gather("andes", ["bob", "ann"])
     remarks = talk_too_much(ending)
     expect receive("ann") == remarks[..64].join("") + "bob left. It's now ann's game to start.\n"
   })
@@ -125,8 +125,24 @@ test "with my allowance spent, I'm still told that the game is mine to start" wi
 
 test "with my allowance spent, I'm still told the whole opening of the game" with scenarios {
   with_server(() => {
+    gather("andes", ["bob", "ann"])
     remarks = talk_too_much("start")
     expect receive("ann") == remarks[..64].join("") + send("bob", "map")
+  })
+}
+
+test "a new connection has a new allowance" with scenarios {
+  with_server(() => {
+    gather("andes", ["bob", "ann"])
+    remarks = talk_too_much("")
+    expect receive("ann") == remarks[..64].join("")
+    expect send("ann", "quit") == "Goodbye.\n"
+
+    close("ann")
+    gather("andes", ["ann"])
+    _ = receive("bob")
+    _ = talk_too_much("")
+    expect receive("ann") == remarks[..64].join("")
   })
 }
 

@@ -155,3 +155,16 @@ test "whatever line is refused, I'm told once, and keep my connection, seat and 
     expect receive("ann").contains("Round 2 of 24: bob, then ann.")
   })
 }
+
+test "a blank line gets no reply, and quit or leave with more words is only refused"
+    with scenarios {
+  with_server(() => {
+    start_game("andes", ["ann", "bob"])
+    for line in ["", "   ", "\t"] { expect send("ann", line) == "" }
+    for line in ["quit now", "leave andes"] {
+      expect send("ann", line) == "That isn't a command. Type help to list them.\n"
+    }
+
+    expect receive("bob") == ""
+  })
+}

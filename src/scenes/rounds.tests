@@ -166,3 +166,42 @@ test "the last player left wins, and can play again under the same name" with sc
     expect receive("ann") == ""
   })
 }
+
+test "three who only wait are each told of the tie" with scenarios {
+  with_server(() => {
+    players = ["ann", "bob", "cy"]
+    start_game("andes", players)
+    var last_reply = ""
+    for _ in 1..=24 {
+      for player in players { last_reply = send(player, "wait, wait, wait") }
+    }
+
+    for heard in [receive("ann"), receive("bob"), last_reply] {
+      expect heard.ends_with(
+        "Game over. It's a tie between ann and bob and cy. Type join NAME to play again.\n"
+      )
+    }
+  })
+}
+
+test "I can deliver the wagon of a rival who has left" with scenarios {
+  with_server(() => {
+    start_game("andes", ["ann", "bob", "cy"])
+    _ = send("bob", "leave")
+    var board = send("ann", "map")
+    expect board.contains("Dorada slope, column 8: a wagon for Chicla (20)")
+    expect board.contains("cy has 0 soles, and [b]=[3> on the Arani slope")
+    for line in [
+      "go, switch, go 6",
+      "drop front, go, switch",
+      "go, collect front, reverse",
+      "go, switch, go 6",
+      "drop front, wait, wait",
+    ] {
+      _ = send("cy", "wait, wait, wait")
+      board = send("ann", line)
+    }
+
+    expect board.contains("ann has 40 soles")
+  })
+}

@@ -2,7 +2,7 @@
 import tasks
 import server/scenarios { close, wait, write_bytes }
 import ../main { with_server }
-import ./helpers { receive, send, sign_in }
+import ./helpers { gather, receive, send, sign_in }
 
 test "a name belongs to one player until they go" with scenarios {
   with_server(() => {
@@ -55,5 +55,14 @@ test "a minute's silence ends a connection, but only before it has a name" with 
     _ = write_bytes("ann", typed, 1s)
     wait(24h, jumps: 10)
     expect send("ann", "x").starts_with("That isn't a command.")
+  })
+}
+
+test "quit and robot1 are ordinary names" with scenarios {
+  with_server(() => {
+    gather("start", ["quit", "robot1"])
+    expect send("quit", "remove robot") == "This game has no robot.\n"
+    expect send("quit", "start")
+      .ends_with("Round 1 of 24: quit, then robot1. Orders are due in 120 seconds.\n")
   })
 }

@@ -1,5 +1,5 @@
 // When a round runs out of time, and what happens to those who miss it.
-import server/scenarios { checkpoint, wait, write_bytes }
+import server/scenarios { checkpoint, wait, write_bytes, write_bytes_until }
 import ../main { with_server }
 import ./helpers { catch_up, gather, receive, send, start_game }
 
@@ -111,6 +111,32 @@ test "a player who misses three rounds in a row is put out" with scenarios {
     expect receive("cat").ends_with("You've missed 3 rounds in a row, so you're out.\n")
     expect send("cat", "map").starts_with("You aren't in a game.")
     expect receive("ann").contains("Round 4 of 24: ann, then bob.")
+  })
+}
+
+test "two who miss the same three rounds are put out one after the other" with scenarios {
+  with_server(round_time: 1s, () => {
+    gather("andes", ["ann", "bob", "cy"])
+    _ = send("ann", "start")
+    var cy_heard = ""
+    for round in 1..=3 {
+      reply = write_bytes_until(
+        "cy",
+        "wait, wait, wait\n",
+        3s,
+        so_far => so_far.bytes().contains("Round {round} ran"),
+      )
+      cy_heard = reply.bytes().utf8_lossy()
+    }
+
+    last_move = "  bob: wait - stood still\n"
+    put_out = "You've missed 3 rounds in a row, so you're out.\n"
+    left = "left, and their engine is off the line.\n"
+    expect receive("ann").ends_with("{last_move}{put_out}")
+    expect receive("bob").ends_with("{last_move}ann {left}{put_out}")
+    expect cy_heard.cut_text("{last_move}ann {left}bob {left}\n").1 is some(ending)
+      and ending.contains("cy has 0 soles")
+      and ending.ends_with("Game over. cy wins. Type join NAME to play again.\n")
   })
 }
 
