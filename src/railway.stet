@@ -77,8 +77,7 @@ pub fn Railway.add_train(edit self, engine: Engine, slope: Slope, destination: S
   require not @trains.has(engine), @trains.all((_, other) => other.slope != slope)
   require @loose.all((place, _) => place.track != :main(slope))
 
-  is_uphill = Int(destination) > Int(slope)
-  heading: track.Side = if is_uphill == (Int(slope) % 2 == 0) { :east } else { :west }
+  heading = slope.side_toward(destination)
   @trains[engine] = Train(slope, heading, Wagon { id: @next_wagon_id, destination, fare })
   @next_wagon_id += 1
 }
@@ -370,7 +369,7 @@ fn Railway.run(edit self, engine: Engine, wanted_lane: Lane, limit: Distance?) -
     and if obstacle is none { lengths == limit } else { is_blocked(old self, @trains[engine]) }
 
   train = @trains[engine]
-  lane = if train.may_take(wanted_lane) { wanted_lane } else { train.lane }
+  lane = train.lane_for_run(wanted_lane)
   var distance: Size = 0, halted_by: Obstacle? = none
   while distance != limit and halted_by is none {
     decreases (track.reach(train.slope).last - distance, if halted_by is none { 1 } else { 0 })

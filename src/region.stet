@@ -1,6 +1,6 @@
 // The part of the line that other trains haven't cut off from one train.
 import ./railway { Engine, Railway }
-import ./track { Lane, Place, Side, Slope, place_at }
+import ./track { Place, Slope, neighbors }
 
 // This may be more than the train can reach. It takes no account of loose wagons, which can be
 // moved, or of whether the train fits in a dead end.
@@ -14,17 +14,4 @@ pub fn Region.new(railway: Railway, engine: Engine) -> Region {
   }
 
   Region { places, villages: Set.of(places.filter_map(place => place.village())) }
-}
-
-// The next length each way, on each route through this one.
-pub fn neighbors(place: Place) -> List<Place> {
-  var all = List<Place>()
-  for slope in Slope.all {
-    for lane in Lane.all {
-      if place_at(slope, lane, place.column) != place { continue }
-      all.append(Side.all.filter_map(side => place_at(slope, lane, place.column + side.step)))
-    }
-  }
-
-  all
 }

@@ -2,8 +2,8 @@
 // orders on copies of that, as a person does with `try`.
 import ./orders { End, Order, Plan, orders_per_round }
 import ./railway { Engine, Outcome, Railway }
-import ./region { Region, neighbors }
-import ./track { Lane, Place, Side, Slope, place_at, village_columns }
+import ./region { Region }
+import ./track { Lane, Place, Side, Slope, neighbors, place_at, village_columns }
 import ./train { Train, Wagon }
 
 // What a robot reckons that an order is worth, when it weighs a higher fare against a longer route.
@@ -260,7 +260,7 @@ fn orders_to_reach(train: Train, village: Slope) -> Int {
     return if train.dead_end() is none { 0 } else { 1 }
   }
 
-  exit: Side = if (climb > 0) == (Int(train.slope) % 2 == 0) { :east } else { :west }
+  exit = train.slope.side_toward(village)
   approach = if train.dead_end()?.side == exit { 0 } else if train.heading == exit { 1 } else { 2 }
   approach + 2 * climb.abs()
 }
@@ -307,10 +307,10 @@ fn Trial.lanes_ahead(self) -> List<Lane> {
   if faces_points { [:main, :siding] } else { [:main] }
 }
 
-// How far the train could run. Between a village's points it keeps to its lane, whatever it's told.
+// How far the train could run.
 fn Trial.clear_distance(self, wanted_lane: Lane) -> Size {
   train = @train()
-  lane = if train.may_take(wanted_lane) { wanted_lane } else { train.lane }
+  lane = train.lane_for_run(wanted_lane)
   var distance: Size = 0
   while @railway.obstacle_at(train.place_beyond(train.heading, lane, distance + 1)) is none {
     distance += 1

@@ -10,13 +10,19 @@ pub fn Side.opposite(self) -> Side {
   if self is :west { :east } else { :west }
 }
 
-// Each slope is named for its village. They're listed from the valley to the summit.
-pub table Slope | village: Str | letter: Str {
-  arani         | "Arani"      | "a"
-  belen         | "Belen"      | "b"
-  chicla        | "Chicla"     | "c"
-  dorada        | "Dorada"     | "d"
-  espinar       | "Espinar"    | "e"
+// Each slope is named for its village. They're listed from the valley to the summit. The line
+// zigzags, so each climbs the opposite way from the one below.
+pub table Slope | village: Str | letter: Str | uphill: Side {
+  arani         | "Arani"      | "a"         | :east
+  belen         | "Belen"      | "b"         | :west
+  chicla        | "Chicla"     | "c"         | :east
+  dorada        | "Dorada"     | "d"         | :west
+  espinar       | "Espinar"    | "e"         | :east
+}
+
+// The uphill side if `other` is higher, and otherwise the downhill side.
+pub fn Slope.side_toward(self, other: Slope) -> Side {
+  if Int(other) > Int(self) { @uphill } else { @uphill.opposite() }
 }
 
 pub table DeadEnd | below: Slope | above: Slope | side: Side | size: Int {
@@ -123,6 +129,19 @@ pub proof fn where_routes_meet(
 pub spec fn joins(dead_end: DeadEnd, slope: Slope, other: Slope) -> Bool {
   (slope == dead_end.below and other == dead_end.above)
     or (slope == dead_end.above and other == dead_end.below)
+}
+
+// The next length each way, on each route through this one.
+pub fn neighbors(place: Place) -> List<Place> {
+  var all = List<Place>()
+  for slope in Slope.all {
+    for lane in Lane.all {
+      if place_at(slope, lane, place.column) != place { continue }
+      all.append(Side.all.filter_map(side => place_at(slope, lane, place.column + side.step)))
+    }
+  }
+
+  all
 }
 
 pub fn Place.village(self) -> Slope? {

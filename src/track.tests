@@ -31,3 +31,9 @@ test "the lanes part only in the village, which serves both" {
   place = place_at(slope, each(Lane.all), column) else return
   expect place.village() == if is_in_village { slope } else { none }
 }
+
+test "the side toward the next slope has the dead end that leads there" {
+  dead_end = each(DeadEnd.all)
+  expect dead_end.below.side_toward(dead_end.above) == dead_end.side
+  expect dead_end.above.side_toward(dead_end.below) == dead_end.side
+}

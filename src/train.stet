@@ -46,6 +46,11 @@ pub fn Train.may_take(self, lane: Lane) -> Bool {
   lane == @lane or @columns().last < village_columns.first or @west_column > village_columns.last
 }
 
+// The lane that a run would take. Between a village's points, that's the one that the train is on.
+pub fn Train.lane_for_run(self, wanted: Lane) -> Lane {
+  if @may_take(wanted) { wanted } else { @lane }
+}
+
 // The length of track that's `distance` lengths past one end of the train.
 pub fn Train.place_beyond(self, side: Side, lane: Lane, distance: Int) -> Place? {
   place_at(@slope, lane, @columns().end(side) + distance * side.step)
