@@ -6,27 +6,13 @@ const soles_per_order = 4
 
 // The shortest route to a delivery, if there's one of at most `limit` orders. This misses none.
 fn quickest_delivery(start: Trial, limit: Int) -> List<Order>? {
-  for size in 1..=limit {
-    if delivery_after(start, size - 1) is some(route) { return route }
-  }
-
-  none
-}
-
-// Tries every way to give `count` more orders, and then drop a wagon in its village.
-fn delivery_after(trial: Trial, count: Size) -> List<Order>? {
-  decreases count
-
-  if count == 0 {
-    return trial.route + [Order.drop(try deliverable_end(trial.train()))]
-  }
-
-  for order in trial.next_orders(every_distance) {
-    // allow(deep-input): `count` is less than the number of orders in a round.
-    if delivery_after(trial.then([order]), count - 1) is some(route) { return route }
-  }
-
-  none
+  arrival = try cheapest_within(
+    start,
+    limit - 1,
+    trial => trial.route.size,
+    trial => deliverable_end(trial.train()) is not none,
+  )
+  arrival.route + [Order.drop(try deliverable_end(arrival.train()))]
 }
 
 fn deliverable_end(train: Train) -> End? {

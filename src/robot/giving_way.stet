@@ -4,26 +4,12 @@ part of robot
 // With no fare in reach, a robot pulls into a village whose other track is empty, or else beside a
 // loose wagon. Failing that, it backs away from any train that it touches. Then it waits.
 fn give_way(start: Trial) -> List<Order> {
-  route = nearby_passing_place(start, orders_per_round)?.route
+  route = cheapest_within(start, orders_per_round, Trial.effort, Trial.can_be_passed)?.route
     else park(start, Trial.can_be_passed)
     else park(start, Trial.has_pulled_in)
     else park(start, trial => not trial.touches_train())
     else []
   route + List.filled(orders_per_round, Order.wait)
-}
-
-// The easiest way to let trains by, if there's one of at most `count` more orders. Unlike `park`,
-// this misses none.
-fn nearby_passing_place(trial: Trial, count: Size) -> Trial? {
-  decreases count
-
-  if trial.can_be_passed() { return trial }
-  if count == 0 { return none }
-
-  // allow(deep-input): `count` is at most the number of orders in a round.
-  trial.next_orders(every_distance)
-    .filter_map(order => nearby_passing_place(trial.then([order]), count - 1))
-    .min_by(found => found.effort())
 }
 
 fn park(start: Trial, is_good_place: fn(Trial) -> Bool) -> List<Order>? {

@@ -5,6 +5,34 @@ part of robot
 // a search gives up once it has looked at this many positions, which takes about a millisecond.
 const max_positions = 400
 
+// Tries every way to give up to `count` more orders, and returns the cheapest that reaches the
+// goal, or the first of those that tie. Unlike `search`, this misses none. Each order has to add at
+// least 1 to `cost`.
+fn cheapest_within(
+  trial: Trial,
+  count: Size,
+  cost: fn(Trial) -> Int,
+  is_goal: fn(Trial) -> Bool,
+) -> Trial? {
+  decreases count
+
+  if is_goal(trial) { return trial }
+  if count == 0 { return none }
+
+  var best: Trial? = none, max_orders: Int = count
+  for order in trial.next_orders(every_distance) {
+    if max_orders < 1 { break }
+
+    // allow(deep-input): `count` is at most the number of orders in a round.
+    found = cheapest_within(trial.then([order]), max_orders - 1, cost, is_goal) else continue
+    if best is some(earlier) and cost(earlier) <= cost(found) { continue }
+    max_orders = min(max_orders, cost(found) - cost(trial) - 1)  // More couldn't be cheaper.
+    best = found
+  }
+
+  best
+}
+
 fn every_distance(clear: Size) -> List<Int> { List.filled_by(clear, i => i + 1) }
 
 // An A* search for the route with the least loss, if other trains stay where they are. It queues
