@@ -1,6 +1,6 @@
 // What a player can type, and what they're told when it can't be done.
 import ./game { round_count }
-import ./lobby { Name }
+import ./names { Name }
 import ./orders { Order, Plan }
 
 pub type Round = Int where 1 <= it <= round_count

@@ -10,6 +10,7 @@ import ./game {
   Game, Seat, is_robot, max_missed_rounds, max_players, min_players, only_readies_robots,
   robot_names,
 }
+import ./names { Name, is_name }
 import ./orders { Plan }
 import ./railway { Railway }
 import ./report
@@ -21,13 +22,6 @@ pub const output_added = tasks.Notify.new()
 // How many bytes of others' chatter a person is sent. Someone who reads 1 KB a second gets through
 // that well within a round, however much the network would hold for them.
 const chatter_limit = BucketLimit { n: 100, per: 1s, burst: 16_384 }
-
-// Everyone sees a name, so it can't hold anything that could pass for the server's own words.
-pub type Name = Text where is_name(it)
-
-fn is_name(text: Str) -> Bool {
-  1 <= text.size <= 16 and text.bytes.all(byte => byte is 'a'..='z' | '0'..='9')
-}
 
 // If `has_overflowed` is set, the player has stopped reading, and is disconnected after `text`.
 pub data Outbox {

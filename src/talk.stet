@@ -4,7 +4,8 @@ import shared_state
 import tasks
 import server/listener
 import ./commands { Refusal }
-import ./lobby { Name, Outbox, Shared }
+import ./lobby { Outbox, Shared }
+import ./names { Name }
 import ./orders { UnknownOrder }
 
 const max_line_size = 256
