@@ -25,7 +25,7 @@ pub spec fn passes_on(
     before,
     company_of(before, speaker),
     speaker,
-    remark_notice(speaker, remark),
+    report.remark_notice(speaker, remark),
     none,
     now,
     after,
@@ -78,20 +78,4 @@ spec fn offered(before: View?, news: Str, is_heir: Bool, now: MonotonicTime, tim
 // An allowance regains 100 bytes a second, up to 16,384.
 spec fn bytes_left(allowance: Bucket, now: MonotonicTime) -> Int {
   allowance.remaining(BucketLimit { n: 100, per: 1s, burst: 16_384 }, now)
-}
-
-// Whether text has no control character, nothing else at which Unicode ends a line, and nothing
-// that embeds, overrides or isolates a direction of writing.
-spec fn shows_as_one_line(text: Str) -> Bool {
-  not text.has_controls() and every code in utf8_chars(text) {
-    code is not 0x2028 | 0x2029 and code is not 0x202a..=0x202e | 0x2066..=0x2069
-  }
-}
-
-proof fn printable_ascii_is_plain(bytes: [u8]) {
-  require every byte in bytes { 0x20 <= byte < 0x7f }
-
-  claim every code in utf8_chars(bytes) { 0x20 <= code < 0x7f }
-
-  if bytes.size > 0 { printable_ascii_is_plain(bytes[1..]) }
 }

@@ -6,11 +6,8 @@ import rate_limit { Bucket, BucketLimit, NeverAllowed }
 import shared_state { SharedState, Table, Tx, Visitor }
 import tasks
 import ./commands { Command, Refusal, Remark, Round }
-import ./game {
-  Game, Seat, is_robot, max_missed_rounds, max_players, min_players, only_readies_robots,
-  robot_names,
-}
-import ./names { Name, is_name }
+import ./game { Game, Seat, is_robot, max_players, min_players, only_readies_robots, robot_names }
+import ./names { Name }
 import ./orders { Plan }
 import ./railway { Railway }
 import ./report
@@ -335,10 +332,11 @@ pub fn Lobby.obey(edit self, edit tx: Tx, player: Str, command: Command) {
       game = @games.at(@running_game_name_of(player))
       @tell(edit tx, player, report.rehearsal(game, player, all))
     }
-    :say(remark) => @announce(edit tx, @game_name_of(player), player, remark_notice(player, remark))
+    :say(remark) =>
+      @announce(edit tx, @game_name_of(player), player, report.remark_notice(player, remark))
     :leave => {
       @withdraw(edit tx, player, @game_name_of(player))
-      @tell(edit tx, player, "You left the game.")
+      @tell(edit tx, player, report.you_left)
     }
   }
 }
@@ -406,15 +404,12 @@ fn starter_of(players: [Text]) -> Text {
 }
 
 fn Lobby.list_gatherings(self) -> Text {
-  names = @gatherings.keys_where((_, players) => players.size < max_players).sorted()
-  if names.is_empty() {
-    return "No game is waiting for players. Type join NAME to open one."
-  }
-
-  var lines =
-    names.first_items(max_games_listed).map(name => "{name}: {@gatherings.at(name).join(", ")}")
-  if names.size > lines.size { lines.push("and {names.size - lines.size} more") }
-  lines.join("\n")
+  open = @gatherings.keys_where((_, players) => players.size < max_players).sorted()
+  listed = open.first_items(max_games_listed)
+  report.game_list(
+    listed.map(name => report.game_listing(name, @gatherings.at(name))),
+    unlisted_count: open.size - listed.size,
+  )
 }
 
 fn Lobby.join(edit self, edit tx: Tx, player: Str, name: Str) {
@@ -422,15 +417,15 @@ fn Lobby.join(edit self, edit tx: Tx, player: Str, name: Str) {
   if @games.has(name) { fail Refusal.already_started }
   if @is_full(name) { fail Refusal.game_full }
 
-  news = @admit(player, name)
+  @admit(player, name)
   @visits.at_to_edit(player).game_name = name
-  @announce(edit tx, name, player, news)
+  @announce_join(edit tx, name, sender: player, newcomer: player)
 }
 
 fn Lobby.is_full(self, name: Str) -> Bool { @gatherings.get(name)?.size == max_players }
 
-// Adds a person or a robot to a gathering, and returns the notice of that.
-fn Lobby.admit(edit self, player: Str, name: Str) -> Text {
+// Adds a person or a robot to a gathering.
+fn Lobby.admit(edit self, player: Str, name: Str) {
   proved require not @games.has(name), @gatherings.has(name) or not is_robot(player)
 
   claim every other: Text {
@@ -439,15 +434,13 @@ fn Lobby.admit(edit self, player: Str, name: Str) -> Text {
     }
   }
 
-  edit players = @gatherings.get_or_insert(name, [])
-  players.push(player)
-  hint = if players.size < min_players {
-    "Waiting for another player. Type add robot to play the computer."
-  } else {
-    "{starter_of(players)} can type start to begin."
-  }
+  @gatherings.get_or_insert(name, []).push(player)
+}
 
-  "{player} joined {name}, which now has {players.join(", ")}. {hint}"
+fn Lobby.announce_join(edit self, edit tx: Tx, name: Str, sender: Str, newcomer: Str) {
+  players = @gatherings.at(name)
+  text = report.join_notice(newcomer, name, players, starter_of(players))
+  @announce(edit tx, name, sender, text)
 }
 
 // The gathering whose robots this player may add and remove.
@@ -462,15 +455,16 @@ fn Lobby.add_robot(edit self, edit tx: Tx, player: Str) {
   name = @gathering_led_by(player)
   if @is_full(name) { fail Refusal.game_full }
 
-  news = @admit(robot_names[@gatherings.at(name).count(is_robot)], name)
-  @announce(edit tx, name, player, news)
+  robot = robot_names[@gatherings.at(name).count(is_robot)]
+  @admit(robot, name)
+  @announce_join(edit tx, name, sender: player, newcomer: robot)
 }
 
 fn Lobby.remove_robot(edit self, edit tx: Tx, player: Str) {
   name = @gathering_led_by(player)
   at = @gatherings.at(name).find_last_where(is_robot) else fail Refusal.no_robot
   robot = @gatherings.at_to_edit(name).remove(at)
-  @announce(edit tx, name, player, "{robot} left.")
+  @announce(edit tx, name, player, report.leave_notice(robot))
 }
 
 fn Lobby.start(edit self, edit tx: Tx, player: Str) {
@@ -509,22 +503,11 @@ fn Lobby.submit(edit self, edit tx: Tx, player: Str, plan: Plan, round: Round?) 
   edit game = @games.at_to_edit(name)
   is_first_plan = not game.seat_of(player).has_plan()
   game.submit(player, plan)
-  @tell(edit tx, player, "Your orders for round {game.round}: {orders.to_line(plan)}")
+  @tell(edit tx, player, report.your_orders(game.round, plan))
 
   // The others don't hear of a change of mind, which would also let a player flood them.
-  if is_first_plan { @tell_all(edit tx, name, ready_notice(player)) }
+  if is_first_plan { @tell_all(edit tx, name, report.ready_notice(player)) }
   if @games.at(name).has_all_plans() { @play_round(edit tx, name) }
-}
-
-fn ready_notice(player: Str) -> Text { "{player} is ready." }
-
-fn remark_notice(speaker: Str, remark: Remark) -> Text {
-  claim result.bytes == speaker.bytes + " says: ".bytes + remark.bytes
-  claim if is_name(speaker) { shows_as_one_line(result) } by {
-    printable_ascii_is_plain(speaker.bytes)
-  }
-
-  "{speaker} says: {remark}"
 }
 
 fn Lobby.play_round(edit self, edit tx: Tx, name: Str) {
@@ -541,7 +524,7 @@ fn Lobby.play_round(edit self, edit tx: Tx, name: Str) {
   round = game.round
   moves = game.play_round()
   spec ran = game
-  @tell_all(edit tx, name, "\nRound {round} ran:\n{report.moves(moves)}")
+  @tell_all(edit tx, name, report.round_result(round, moves))
   for player in @games.at(name).absent_players() {
     invariant @games.get(name)?.round == round + 1
     invariant @games.get(name)?.has_clock == played.has_clock
@@ -549,7 +532,7 @@ fn Lobby.play_round(edit self, edit tx: Tx, name: Str) {
     invariant every seat in @games.at(name).seats { not seat.has_plan() }
     invariant spares_other_games(old self, name, self)
 
-    @tell(edit tx, player, "You've missed {max_missed_rounds} rounds in a row, so you're out.")
+    @tell(edit tx, player, report.you_are_out)
     @unseat(edit tx, player, name)
   }
 
@@ -604,15 +587,12 @@ pub fn Lobby.play_if_overdue(edit self, edit tx: Tx, name: Str, now: MonotonicTi
   if @deadlines.get(name) is some(deadline) and deadline <= now { @play_round(edit tx, name) }
 }
 
-fn Lobby.situation(self, name: Str) -> Text {
-  game = @games.at(name)
-  "\n{report.board(game)}\n\n{report.round_heading(game)} {@time_notice(name)}"
-}
+fn Lobby.situation(self, name: Str) -> Text { report.situation(@games.at(name), @time_left(name)) }
 
-fn Lobby.time_notice(self, name: Str) -> Text {
-  deadline = @deadlines.get(name) else return "Take your time."
-  ms_left = max((deadline - Clock.monotonic()).ms(), 0)
-  "Orders are due in {ms_left.ceil_div(1000).with_noun("second", "seconds")}."
+// Returns none for a game with no clock.
+fn Lobby.time_left(self, name: Str) -> Duration? {
+  deadline = try @deadlines.get(name)
+  max(deadline - Clock.monotonic(), 0s)
 }
 
 // Takes a player out of a game, whether or not it has started.
@@ -625,9 +605,12 @@ fn Lobby.withdraw(edit self, edit tx: Tx, player: Str, name: Str) {
     was_starter = starter_of(players) == player
     players.retain(other => other != player)
     if players.all(is_robot) { return @gatherings.remove(name) }
-    if not was_starter { return @announce(edit tx, name, player, "{player} left.") }
+    if not was_starter {
+      return @announce(edit tx, name, player, report.leave_notice(player))
+    }
+
     heir = starter_of(players)
-    news = "{player} left. It's now {heir}'s game to start."
+    news = report.handover_notice(player, heir)
     return @announce(edit tx, name, player, news, heir)
   }
 
@@ -644,7 +627,7 @@ fn Lobby.unseat(edit self, edit tx: Tx, player: Str, name: Str) {
 
   @visits.at_to_edit(player).game_name = none
   @games.at_to_edit(name).remove_player(player)
-  @tell_all(edit tx, name, "{player} left, and their engine is off the line.")
+  @tell_all(edit tx, name, report.unseat_notice(player))
 }
 
 // If only robots are left, there's nobody to tell, so the game ends with no result.
@@ -661,12 +644,7 @@ fn Lobby.finish(edit self, edit tx: Tx, name: Str) {
   claim not @games.has(name) and not @deadlines.has(name)
   claim spares_other_games(old self, name, self)
 
-  game = @games.at(name)
-  @tell_all(
-    edit tx,
-    name,
-    "\n{report.board(game)}\n\n{report.ending(game)} Type join NAME to play again.",
-  )
+  @tell_all(edit tx, name, report.final_result(@games.at(name)))
   for player in @people_in(name) { @visits.at_to_edit(player).game_name = none }
   @games.remove(name)
   @deadlines.remove(name)

@@ -58,7 +58,7 @@ pub spec fn reveals_only_readiness(before: Lobby, player: Str, after: Lobby) -> 
     times = audience(before, player).count(each => each == rival)
     rival == player
       or view_of(after, rival)
-        == told_repeatedly(view_of(before, rival), ready_notice(player), times)
+        == told_repeatedly(view_of(before, rival), report.ready_notice(player), times)
   }
 }
 
