@@ -21,15 +21,8 @@ pub spec fn passes_on(
   now: MonotonicTime,
   after: Lobby,
 ) -> Bool {
-  offers_just(
-    before,
-    company_of(before, speaker),
-    speaker,
-    report.remark_notice(speaker, remark),
-    none,
-    now,
-    after,
-  )
+  line = Chatter { sender: speaker, text: report.remark_notice(speaker, remark) }
+  offers_just(before, company_of(before, speaker), line, now, after)
 }
 
 // The people in this player's game, whether or not it has started.
@@ -43,39 +36,38 @@ spec fn company_of(lobby: Lobby, player: Str) -> [Text] {
   game.seats.map(seat => seat.player).filter(each => not is_robot(each))
 }
 
-// Whether these people were offered the news, and nobody was told anything else.
+// Whether these people were offered the line, and nobody was told anything else.
 spec fn offers_just(
   before: Lobby,
   people: [Text],
-  sender: Str,
-  news: Str,
-  heir: Text?,
+  line: Chatter,
   now: MonotonicTime,
   after: Lobby,
 ) -> Bool {
   every player: Text {
     times = people.count(each => each == player)
     view_of(after, player)
-      == if player == sender {
-        told_repeatedly(view_of(before, player), news, times)
+      == if player == line.sender {
+        told_repeatedly(view_of(before, player), line.text, times)
       } else {
-        offered(view_of(before, player), news, player == heir, now, times)
+        offered(view_of(before, player), player, line, now, times)
       }
   }
 }
 
-// Someone else's news is skipped if it would leave over 32 KB waiting. Otherwise it's told if it
-// fits the allowance, or if it makes the game this player's to start, which spends nothing.
-spec fn offered(before: View?, news: Str, is_heir: Bool, now: MonotonicTime, times: Int) -> View? {
+// Someone else's line is skipped if it would leave over 32 KB waiting. Otherwise it's told if it
+// fits the allowance, or if it makes the game the listener's to start, which spends nothing.
+spec fn offered(
+  before: View?,
+  listener: Str,
+  line: Chatter,
+  now: MonotonicTime,
+  times: Int,
+) -> View? {
   if times <= 0 { return before }
-  view = try offered(before, news, is_heir, now, times - 1)
-  if view.text.size + news.size + 1 > 32_768 { return view }
-  if is_heir { return told(view, news) }
-  allowance = after_spending(view.allowance, news, now) else return view
-  told(View { ..view, allowance }, news)
-}
-
-// An allowance regains 100 bytes a second, up to 16,384.
-spec fn bytes_left(allowance: Bucket, now: MonotonicTime) -> Int {
-  allowance.remaining(BucketLimit { n: 100, per: 1s, burst: 16_384 }, now)
+  view = try offered(before, listener, line, now, times - 1)
+  if view.text.size + line.text.size + 1 > 32_768 { return view }
+  if listener == line.new_starter { return told(view, line.text) }
+  allowance = chatter.after_spending(view.allowance, line.text, now) else return view
+  told(View { ..view, allowance }, line.text)
 }

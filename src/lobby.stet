@@ -2,40 +2,20 @@
 // them has yet to be sent.
 part secrecy, hearing
 
-import rate_limit { Bucket, BucketLimit, NeverAllowed }
+import rate_limit { Bucket }
 import shared_state { SharedState, Table, Tx, Visitor }
 import tasks
+import ./chatter { Chatter, bytes_left }
 import ./commands { Command, Refusal, Remark, Round }
 import ./game { Game, Seat, is_robot, max_players, min_players, only_readies_robots, robot_names }
 import ./names { Name }
 import ./orders { Plan }
+import ./outbox { Outbox }
 import ./railway { Railway }
 import ./report
 
-pub const max_outbox_size = 64 << 10
 const max_games_listed = 20
 pub const output_added = tasks.Notify.new()
-
-// How many bytes of others' chatter a person is sent. Someone who reads 1 KB a second gets through
-// that well within a round, however much the network would hold for them.
-const chatter_limit = BucketLimit { n: 100, per: 1s, burst: 16_384 }
-
-// If `has_overflowed` is set, the player has stopped reading, and is disconnected after `text`.
-pub data Outbox {
-  text: Text = "",
-  has_overflowed: Bool = false,
-  chatter: List<(Size, Size)> = [],  // where each line of others' chatter starts and ends in `text`
-}
-
-pub fn Outbox.without_chatter(self) -> Text {
-  var kept = "", from = 0
-  for (start, end) in @chatter {
-    kept.add(@text[from..start])
-    from = end
-  }
-
-  kept + @text[from..]
-}
 
 data Visit { allowance: Bucket, outbox: Outbox = Outbox {}, game_name: Text? = none }
 
@@ -156,7 +136,7 @@ pub fn Lobby.arrive(edit self, player: Name) -> Bool {
   }
 
   if @visits.has(player) { return false }
-  @visits.put(player, Visit { allowance: Bucket.full(chatter_limit, Clock.monotonic()) })
+  @visits.put(player, Visit { allowance: chatter.full_allowance(Clock.monotonic()) })
   true
 }
 
@@ -182,11 +162,11 @@ pub fn Lobby.tell(edit self, edit tx: Tx, player: Str, message: Str) {
       }
   }
 
-  edit outbox = @visits.at_to_edit(player).outbox
-  if outbox.text.size + message.size >= max_outbox_size { outbox.has_overflowed = true }
-  if not outbox.has_overflowed { outbox.text.add("{message}\n") }
-  tx.wake_all(output_added.derive_from_text(player))
+  @visits.at_to_edit(player).outbox.add(message)
+  wake_connection(edit tx, player)
 }
+
+fn wake_connection(edit tx: Tx, player: Str) { tx.wake_all(output_added.derive_from_text(player)) }
 
 fn Lobby.tell_all(edit self, edit tx: Tx, name: Str, message: Str) {
   claim tells_just(old self, (old self).people_in(name), message, self)
@@ -199,13 +179,11 @@ fn Lobby.tell_all(edit self, edit tx: Tx, name: Str, message: Str) {
   }
 }
 
-// Tells a game's people news that `sender` can make as often as they like: a remark, or who has
-// come or gone before the start. That can be faster than others read, so they may miss it. If the
-// news makes the game someone's to start, it isn't counted against that `heir`.
-fn Lobby.announce(edit self, edit tx: Tx, name: Str, sender: Str, news: Str, heir: Text? = none) {
-  claim crowds_out_nobody(old self, sender, self)
+// Tells a line of chatter to its sender, and offers it to the game's other people.
+fn Lobby.announce(edit self, edit tx: Tx, name: Str, line: Chatter) {
+  claim crowds_out_nobody(old self, line.sender, self)
   claim any Clock.monotonic returned now {
-    offers_just(old self, (old self).people_in(name), sender, news, heir, now, self)
+    offers_just(old self, (old self).people_in(name), line, now, self)
   }
 
   claim every other: Text {
@@ -215,48 +193,30 @@ fn Lobby.announce(edit self, edit tx: Tx, name: Str, sender: Str, news: Str, hei
   now = Clock.monotonic()
   people = @people_in(name)
   for i, player in people {
-    invariant crowds_out_nobody(old self, sender, self)
-    invariant offers_just(old self, people[..i], sender, news, heir, now, self)
+    invariant crowds_out_nobody(old self, line.sender, self)
+    invariant offers_just(old self, people[..i], line, now, self)
 
-    if player == sender {
-      @tell(edit tx, player, news)
+    if player == line.sender {
+      @tell(edit tx, player, line.text)
     } else {
-      @offer(edit tx, player, news, is_heir: player == heir, now)
+      @offer(edit tx, player, line, now)
     }
   }
 }
 
-// Tells a player someone else's news, unless they're far behind or it's beyond their allowance.
-fn Lobby.offer(edit self, edit tx: Tx, player: Str, news: Str, is_heir: Bool, now: MonotonicTime) {
+// Tells a player someone else's line, unless they're to miss it.
+fn Lobby.offer(edit self, edit tx: Tx, player: Str, line: Chatter, now: MonotonicTime) {
   claim every other: Text {
     times = if other == player { 1 } else { 0 }
-    view_of(self, other) == offered(view_of(old self, other), news, is_heir, now, times)
+    view_of(self, other) == offered(view_of(old self, other), other, line, now, times)
   }
 
-  waiting = @visits.at(player).outbox.text.size
-  if waiting + news.size >= max_outbox_size / 2 { return }
-  if not is_heir {
-    rest = after_spending(@visits.at(player).allowance, news, now) else return
-    @visits.at_to_edit(player).allowance = rest
-  }
-
-  @tell(edit tx, player, news)
-  edit outbox = @visits.at_to_edit(player).outbox
-  outbox.chatter.push((waiting, outbox.text.size))
-}
-
-// Returns none if the line, with its line feed, doesn't fit.
-fn after_spending(take allowance: Bucket, line: Str, now: MonotonicTime) -> Bucket? {
-  claim (result is not none) == (line.size + 1 <= bytes_left(old allowance, now))
-
-  // Every time that the clock can give is in range.
-  claim if result is some(rest) and (old allowance).is_in_time_range(rate_limit.micros_of(now)) {
-    bytes_left(rest, now) == bytes_left(old allowance, now) - (line.size + 1)
-  }
-
-  size = line.size + 1
-  decision = allowance.try_take_many(chatter_limit, now, size) catch NeverAllowed(_) { return none }
-  if decision is :allowed { allowance } else { none }
+  visit = @visits.at(player)
+  allowance = line.allowance_after(player, visit.outbox, visit.allowance, now) else return
+  edit listener = @visits.at_to_edit(player)
+  listener.allowance = allowance
+  listener.outbox.add_chatter(line.text)
+  wake_connection(edit tx, player)
 }
 
 pub fn Lobby.has_output(self, player: Str) -> Bool { @visits.at(player).outbox != Outbox {} }
@@ -332,8 +292,11 @@ pub fn Lobby.obey(edit self, edit tx: Tx, player: Str, command: Command) {
       game = @games.at(@running_game_name_of(player))
       @tell(edit tx, player, report.rehearsal(game, player, all))
     }
-    :say(remark) =>
-      @announce(edit tx, @game_name_of(player), player, report.remark_notice(player, remark))
+    :say(remark) => {
+      name = @game_name_of(player)
+      text = report.remark_notice(player, remark)
+      @announce(edit tx, name, Chatter { sender: player, text })
+    }
     :leave => {
       @withdraw(edit tx, player, @game_name_of(player))
       @tell(edit tx, player, report.you_left)
@@ -440,7 +403,7 @@ fn Lobby.admit(edit self, player: Str, name: Str) {
 fn Lobby.announce_join(edit self, edit tx: Tx, name: Str, sender: Str, newcomer: Str) {
   players = @gatherings.at(name)
   text = report.join_notice(newcomer, name, players, starter_of(players))
-  @announce(edit tx, name, sender, text)
+  @announce(edit tx, name, Chatter { sender, text })
 }
 
 // The gathering whose robots this player may add and remove.
@@ -464,7 +427,7 @@ fn Lobby.remove_robot(edit self, edit tx: Tx, player: Str) {
   name = @gathering_led_by(player)
   at = @gatherings.at(name).find_last_where(is_robot) else fail Refusal.no_robot
   robot = @gatherings.at_to_edit(name).remove(at)
-  @announce(edit tx, name, player, report.leave_notice(robot))
+  @announce(edit tx, name, Chatter { sender: player, text: report.leave_notice(robot) })
 }
 
 fn Lobby.start(edit self, edit tx: Tx, player: Str) {
@@ -606,12 +569,12 @@ fn Lobby.withdraw(edit self, edit tx: Tx, player: Str, name: Str) {
     players.retain(other => other != player)
     if players.all(is_robot) { return @gatherings.remove(name) }
     if not was_starter {
-      return @announce(edit tx, name, player, report.leave_notice(player))
+      return @announce(edit tx, name, Chatter { sender: player, text: report.leave_notice(player) })
     }
 
-    heir = starter_of(players)
-    news = report.handover_notice(player, heir)
-    return @announce(edit tx, name, player, news, heir)
+    new_starter = starter_of(players)
+    text = report.handover_notice(player, new_starter)
+    return @announce(edit tx, name, Chatter { sender: player, text, new_starter })
   }
 
   @unseat(edit tx, player, name)

@@ -3,19 +3,20 @@ import net
 import shared_state
 import tasks
 import server/listener
+import ./chatter
 import ./commands { Refusal }
-import ./lobby { Outbox, Shared }
+import ./lobby { Shared }
 import ./names { Name }
 import ./orders { UnknownOrder }
+import ./outbox { max_outbox_size }
 
 const max_line_size = 256
-const max_backlog_for_chatter = 64 << 10
 
 pub const options: listener.Options = listener.Options {
   shutdown_timeout: 4s,
   idle_timeout: 60s,  // With no `read_timeout`, this also applies in the middle of a line.
   files_per_connection: 0,
-  memory_per_connection: 3 * lobby.max_outbox_size,
+  memory_per_connection: 3 * max_outbox_size,
   limits: tasks.Limits { cpu: :per_slice(10s), memory: 4 << 20 },
 }
 
@@ -37,8 +38,9 @@ pub fn handle_connection(edit connection: listener.Connection) {
   var is_line_refused = false  // whether what comes next is the rest of a line that's too long
   loop {
     outbox = shared_state.change(Shared, (state, _) => state.take_outbox(presence.player))
-    send_messages(edit connection, outbox)
-    if outbox.has_overflowed {
+    has_overflowed = outbox.has_overflowed
+    connection.send(chatter.text_to_send(outbox, backlog: Net.unacked_bytes(connection.socket)))
+    if has_overflowed {
       return connection.send("You fell too far behind. Goodbye.\n")
     }
 
@@ -64,16 +66,6 @@ pub fn handle_connection(edit connection: listener.Connection) {
     text = line.utf8_lossy().trim()
     if text.equals_no_case_ascii("quit") { return connection.send("Goodbye.\n") }
     if not text.is_empty() { run_command(player, text) }
-  }
-}
-
-// If other people's chatter filled the socket, a send would wait, with this player's orders unread,
-// and after a minute would cut them off. So chatter stops while the client has much left to accept.
-fn send_messages(edit connection: listener.Connection, outbox: Outbox) {
-  if Net.unacked_bytes(connection.socket) < max_backlog_for_chatter {
-    connection.send(outbox.text)
-  } else {
-    connection.send(outbox.without_chatter())
   }
 }
 
