@@ -563,20 +563,30 @@ fn Lobby.withdraw(edit self, edit tx: Tx, player: Str, name: Str) {
   claim if not (old @games).has(name) { crowds_out_nobody(old self, player, self) }
   claim displaces_no_starter(old self, player, self)
 
-  if edit @gatherings.get_to_edit(name) is some(players) {
-    @visits.at_to_edit(player).game_name = none
-    was_starter = starter_of(players) == player
-    players.retain(other => other != player)
-    if players.all(is_robot) { return @gatherings.remove(name) }
-    if not was_starter {
-      return @announce(edit tx, name, Chatter { sender: player, text: report.leave_notice(player) })
-    }
+  if @gatherings.has(name) {
+    @leave_gathering(edit tx, player, name)
+  } else {
+    @leave_running_game(edit tx, player, name)
+  }
+}
 
+fn Lobby.leave_gathering(edit self, edit tx: Tx, player: Str, name: Str) {
+  @visits.at_to_edit(player).game_name = none
+  edit players = @gatherings.at_to_edit(name)
+  was_starter = starter_of(players) == player
+  players.retain(other => other != player)
+  if players.all(is_robot) {
+    @gatherings.remove(name)
+  } else if was_starter {
     new_starter = starter_of(players)
     text = report.handover_notice(player, new_starter)
-    return @announce(edit tx, name, Chatter { sender: player, text, new_starter })
+    @announce(edit tx, name, Chatter { sender: player, text, new_starter })
+  } else {
+    @announce(edit tx, name, Chatter { sender: player, text: report.leave_notice(player) })
   }
+}
 
+fn Lobby.leave_running_game(edit self, edit tx: Tx, player: Str, name: Str) {
   @unseat(edit tx, player, name)
   if @games.at(name).is_over() { return @finish(edit tx, name) }
   if @games.at(name).has_all_plans() { @play_round(edit tx, name) }
