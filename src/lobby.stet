@@ -1,6 +1,8 @@
 // The state that all connections share: who is here, the games that they're in, and what each of
 // them has yet to be sent.
-part secrecy, hearing
+//
+// The parts in lobby/spec/ define the terms of its claims. Only proofs use them.
+part lobby/spec/games, lobby/spec/hearing, lobby/spec/refusals, lobby/spec/secrecy, lobby/spec/views
 
 import rate_limit { Bucket }
 import shared_state { SharedState, Table, Tx, Visitor }
@@ -49,72 +51,6 @@ pub type Lobby {
       if is_stalled(self, name) { is_stalled(old self, name) }
     }
   }
-
-// If there's a clock, each round gets a deadline as it opens, and nothing moves that until the
-// round has run.
-pub spec fn keeps_deadline(before: Lobby, name: Str, after: Lobby) -> Bool {
-  game = after.games.get(name) else return true
-  if before.games.get(name) is some(earlier) and game.round <= earlier.round {
-    after.deadlines.get(name) == before.deadlines.get(name)
-  } else {
-    after.deadlines.has(name) == game.has_clock
-  }
-}
-
-// A game has a clock to the end if it started with two or more people, and otherwise never does.
-pub spec fn keeps_clock(before: Lobby, name: Str, after: Lobby) -> Bool {
-  game = after.games.get(name) else return true
-  if before.games.get(name) is some(earlier) { return game.has_clock == earlier.has_clock }
-  players = before.gatherings.get(name) else return false
-  game.has_clock == (players.count(player => not is_robot(player)) >= 2)
-}
-
-// Once a round has opened, nothing changes a robot's orders for it.
-pub spec fn keeps_robots_orders(before: Lobby, name: Str, after: Lobby) -> Bool {
-  game = after.games.get(name) else return true
-  earlier = before.games.get(name) else return true
-  game.round > earlier.round or has_same_robots(earlier, game)
-}
-
-pub spec fn has_same_robots(earlier: Game, game: Game) -> Bool {
-  every seat in game.seats {
-    if is_robot(seat.player) { earlier.seats.has(seat) }
-  }
-}
-
-// Whether a game is waiting although it's over, or has no person whose orders it still needs. One
-// that's waiting for a robot is stalled too.
-pub spec fn is_stalled(lobby: Lobby, name: Str) -> Bool {
-  game = lobby.games.get(name) else return false
-  game.round > 24
-    or game.seats.size < 2
-    or game.seats.all(seat => is_robot(seat.player) or seat.has_plan())
-    or game.seats.any(seat => is_robot(seat.player) and not seat.has_plan())
-}
-
-pub spec fn first_person(players: [Text]) -> Text? {
-  players.get(try players.find_where(player => not is_robot(player)))
-}
-
-// Whether a player has cut nobody else off, and has left them half an outbox for a game's reports.
-pub spec fn crowds_out_nobody(before: Lobby, player: Str, after: Lobby) -> Bool {
-  every other: Text {
-    if other != player and view_of(before, other) is some(earlier) {
-      view_of(after, other) is some(later)
-        and later.has_overflowed == earlier.has_overflowed
-        and later.text.size <= max(earlier.text.size, 32_768)
-    }
-  }
-}
-
-// Whether every game that someone else could start is still waiting, and is still theirs to start.
-pub spec fn displaces_no_starter(before: Lobby, player: Str, after: Lobby) -> Bool {
-  every name: Text {
-    if before.gatherings.get(name) is some(players) and first_person(players) != player {
-      after.gatherings.get(name) is some(later) and first_person(later) == first_person(players)
-    }
-  }
-}
 
 pub shared port Shared = SharedState<Lobby>
 
@@ -304,45 +240,6 @@ pub fn Lobby.obey(edit self, edit tx: Tx, player: Str, command: Command) {
   }
 }
 
-// Every other command is accepted. All that this reads of a game is its round, so no refusal can
-// give away anyone's orders.
-pub spec fn refusal_due(lobby: Lobby, player: Str, command: Command) -> Refusal? {
-  joined = lobby.visits.get(player)?.game_name
-  match (command, joined) {
-    (:help | :games, _) => none
-    (:join(_), some(_)) => :already_in_game
-    (:join(name), none) if lobby.games.has(name) => :already_started
-    (:join(name), none) => if lobby.gatherings.get(name)?.size == 4 { :game_full } else { none }
-    (_, none) => :not_in_game
-    (:start, some(name)) => match lobby.gatherings.get(name) {
-      some(players) if players.size < 2 => :too_few_players
-      some(players) if first_person(players) is some(first) and first != player =>
-        :only_starter(first)
-      some(_) => none
-      none => :already_started
-    }
-    (:add_robot | :remove_robot, some(name)) => match lobby.gatherings.get(name) {
-      some(players) if first_person(players) is some(first) and first != player =>
-        :only_starter_seats_robots(first)
-      some(players) if command is :add_robot => if players.size == 4 { :game_full } else { none }
-      some(players) => if players.any(is_robot) { none } else { :no_robot }
-      none => :already_started
-    }
-    (:submit(_, some(named)), some(name)) if lobby.games.get(name) is some(game) => if named
-        == game.round {
-      none
-    } else {
-      :wrong_round(named, game.round)
-    }
-    (:map | :submit(_, _) | :rehearse(_), some(name)) => if lobby.games.has(name) {
-      none
-    } else {
-      :not_started
-    }
-    (:say(_) | :leave, some(_)) => none
-  }
-}
-
 fn Lobby.game_name_of(self, player: Str) -> Text {
   @visits.at(player).game_name else fail Refusal.not_in_game
 }
@@ -502,33 +399,6 @@ fn Lobby.play_round(edit self, edit tx: Tx, name: Str) {
   prove @games.at(name).is_over()
     or any seat in @games.at(name).seats { not is_robot(seat.player) and not seat.has_plan() }
   if @games.at(name).is_over() { @finish(edit tx, name) } else { @open_round(edit tx, name) }
-}
-
-spec fn names_best_of(seats: [Seat], railway: Railway, winners: [Text]) -> Bool {
-  every seat in seats {
-    winners.has(seat.player) or any rival in seats {
-      railway.earnings(rival.engine) > railway.earnings(seat.engine)
-    }
-  }
-}
-
-// Whether a game has gone on to its next round, or has ended.
-pub spec fn has_moved_on(before: Lobby, name: Str, after: Lobby) -> Bool {
-  game = after.games.get(name) else return true
-  before.games.get(name)?.round == game.round - 1
-}
-
-spec fn spares_other_games(before: Lobby, name: Str, after: Lobby) -> Bool {
-  every other: Text {
-    if other != name {
-      identical(after.games.get(other), before.games.get(other))
-        and after.deadlines.get(other) == before.deadlines.get(other)
-    }
-  }
-}
-
-pub spec fn is_overdue(lobby: Lobby, name: Str, now: MonotonicTime) -> Bool {
-  lobby.deadlines.get(name) is some(deadline) and deadline <= now
 }
 
 pub fn Lobby.overdue_games(self, now: MonotonicTime) -> List<Text> {

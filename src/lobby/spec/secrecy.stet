@@ -1,42 +1,6 @@
 // What it means for orders to stay secret until they run. Sending them tells rivals only that the
-// player is ready, and no report depends on them afterward. Only proofs use this code.
+// player is ready, and no report depends on them afterward.
 part of lobby
-
-// All that the lobby holds for one player's connection.
-pub spec data View { text: List<u8>, has_overflowed: Bool, game_name: Text?, allowance: Bucket }
-
-pub spec fn view_of(lobby: Lobby, player: Str) -> View? {
-  visit = try lobby.visits.get(player)
-  View {
-    text: visit.outbox.text.bytes,
-    has_overflowed: visit.outbox.has_overflowed,
-    game_name: visit.game_name,
-    allowance: visit.allowance,
-  }
-}
-
-// A message is added whole, unless that would leave over 64 KB waiting.
-pub spec fn told(before: View?, message: Str) -> View? {
-  view = try before
-  text = view.text + message.bytes + ['\n']
-  if view.has_overflowed or text.size > 65_536 {
-    View { ..view, has_overflowed: true }
-  } else {
-    View { ..view, text }
-  }
-}
-
-spec fn told_repeatedly(view: View?, message: Str, times: Int) -> View? {
-  if times <= 0 { view } else { told(told_repeatedly(view, message, times - 1), message) }
-}
-
-// Whether these players were told the message, and nobody was told anything else.
-spec fn tells_just(before: Lobby, players: [Text], message: Str, after: Lobby) -> Bool {
-  every player: Text {
-    view_of(after, player)
-      == told_repeatedly(view_of(before, player), message, players.count(each => each == player))
-  }
-}
 
 // Whether all that has changed is this player's own messages. People try the orders that they're
 // about to send, so those are secret too.
@@ -85,10 +49,6 @@ pub spec fn only_stores(before: Lobby, player: Str, plan: Plan, after: Lobby) ->
 spec fn is_last_to_send(lobby: Lobby, player: Str) -> Bool {
   game = game_of(lobby, player) else return false
   every seat in game.seats { seat.player == player or seat.has_plan() }
-}
-
-spec fn game_of(lobby: Lobby, player: Str) -> Game? {
-  lobby.games.get(try lobby.visits.get(player)?.game_name)
 }
 
 pub fn with_plan(take game: Game, player: Str, plan: Plan) -> Game {

@@ -1,4 +1,4 @@
-// Who hears chatter, and what a remark must leave alone. Only proofs use this code.
+// Who hears chatter, and what a remark must leave alone.
 part of lobby
 
 // Whether a speaker has changed no game, cut nobody off, and reached nobody outside their own game.
