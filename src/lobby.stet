@@ -2,6 +2,7 @@
 // them has yet to be sent.
 //
 // The parts in lobby/spec/ define the terms of its claims. Only proofs use them.
+part lobby/gathering, lobby/messages
 part lobby/spec/games, lobby/spec/hearing, lobby/spec/refusals, lobby/spec/secrecy, lobby/spec/views
 
 import rate_limit { Bucket }
@@ -15,9 +16,6 @@ import ./orders { Plan }
 import ./outbox { Outbox }
 import ./railway { Railway }
 import ./report
-
-const max_games_listed = 20
-pub const output_added = tasks.Notify.new()
 
 data Visit { allowance: Bucket, outbox: Outbox = Outbox {}, game_name: Text? = none }
 
@@ -85,80 +83,6 @@ pub fn Lobby.depart(edit self, edit tx: Tx, player: Str) {
 
   if @visits.at(player).game_name is some(name) { @withdraw(edit tx, player, name) }
   @visits.remove(player)
-}
-
-// Replies and news both go through here, so a player sees them in the order that they happened.
-pub fn Lobby.tell(edit self, edit tx: Tx, player: Str, message: Str) {
-  claim every other: Text {
-    view_of(self, other)
-      == if other == player {
-        told(view_of(old self, other), message)
-      } else {
-        view_of(old self, other)
-      }
-  }
-
-  @visits.at_to_edit(player).outbox.add(message)
-  wake_connection(edit tx, player)
-}
-
-fn wake_connection(edit tx: Tx, player: Str) { tx.wake_all(output_added.derive_from_text(player)) }
-
-fn Lobby.tell_all(edit self, edit tx: Tx, name: Str, message: Str) {
-  claim tells_just(old self, (old self).people_in(name), message, self)
-
-  people = @people_in(name)
-  for i, player in people {
-    invariant tells_just(old self, people[..i], message, self)
-
-    @tell(edit tx, player, message)
-  }
-}
-
-// Tells a line of chatter to its sender, and offers it to the game's other people.
-fn Lobby.announce(edit self, edit tx: Tx, name: Str, line: Chatter) {
-  claim crowds_out_nobody(old self, line.sender, self)
-  claim any Clock.monotonic returned now {
-    offers_just(old self, (old self).people_in(name), line, now, self)
-  }
-
-  claim every other: Text {
-    (old self).people_in(name).has(other) or view_of(self, other) == view_of(old self, other)
-  }
-
-  now = Clock.monotonic()
-  people = @people_in(name)
-  for i, player in people {
-    invariant crowds_out_nobody(old self, line.sender, self)
-    invariant offers_just(old self, people[..i], line, now, self)
-
-    if player == line.sender {
-      @tell(edit tx, player, line.text)
-    } else {
-      @offer(edit tx, player, line, now)
-    }
-  }
-}
-
-// Tells a player someone else's line, unless they're to miss it.
-fn Lobby.offer(edit self, edit tx: Tx, player: Str, line: Chatter, now: MonotonicTime) {
-  claim every other: Text {
-    times = if other == player { 1 } else { 0 }
-    view_of(self, other) == offered(view_of(old self, other), other, line, now, times)
-  }
-
-  visit = @visits.at(player)
-  allowance = line.allowance_after(player, visit.outbox, visit.allowance, now) else return
-  edit listener = @visits.at_to_edit(player)
-  listener.allowance = allowance
-  listener.outbox.add_chatter(line.text)
-  wake_connection(edit tx, player)
-}
-
-pub fn Lobby.has_output(self, player: Str) -> Bool { @visits.at(player).outbox != Outbox {} }
-
-pub fn Lobby.take_outbox(edit self, player: Str) -> Outbox {
-  replace(edit @visits.at_to_edit(player).outbox, Outbox {})
 }
 
 pub fn Lobby.obey(edit self, edit tx: Tx, player: Str, command: Command) {
@@ -255,88 +179,6 @@ fn Lobby.people_in(self, name: Str) -> List<Text> {
 }
 
 fn people_among(players: [Text]) -> List<Text> { players.filter(player => not is_robot(player)) }
-
-// The person who has been in a gathering longest.
-fn starter_of(players: [Text]) -> Text {
-  claim first_person(players) == result
-
-  players.first_where(player => not is_robot(player)) else panic("a gathering has a person")
-}
-
-fn Lobby.list_gatherings(self) -> Text {
-  open = @gatherings.keys_where((_, players) => players.size < max_players).sorted()
-  listed = open.first_items(max_games_listed)
-  report.game_list(
-    listed.map(name => report.game_listing(name, @gatherings.at(name))),
-    unlisted_count: open.size - listed.size,
-  )
-}
-
-fn Lobby.join(edit self, edit tx: Tx, player: Str, name: Str) {
-  if @visits.at(player).game_name is not none { fail Refusal.already_in_game }
-  if @games.has(name) { fail Refusal.already_started }
-  if @is_full(name) { fail Refusal.game_full }
-
-  @admit(player, name)
-  @visits.at_to_edit(player).game_name = name
-  @announce_join(edit tx, name, sender: player, newcomer: player)
-}
-
-fn Lobby.is_full(self, name: Str) -> Bool { @gatherings.get(name)?.size == max_players }
-
-// Adds a person or a robot to a gathering.
-fn Lobby.admit(edit self, player: Str, name: Str) {
-  proved require not @games.has(name), @gatherings.has(name) or not is_robot(player)
-
-  claim every other: Text {
-    if (old @gatherings).get(other) is some(earlier) {
-      @gatherings.get(other) is some(later) and first_person(later) == first_person(earlier)
-    }
-  }
-
-  @gatherings.get_or_insert(name, []).push(player)
-}
-
-fn Lobby.announce_join(edit self, edit tx: Tx, name: Str, sender: Str, newcomer: Str) {
-  players = @gatherings.at(name)
-  text = report.join_notice(newcomer, name, players, starter_of(players))
-  @announce(edit tx, name, Chatter { sender, text })
-}
-
-// The gathering whose robots this player may add and remove.
-fn Lobby.gathering_led_by(self, player: Str) -> Text {
-  name = @game_name_of(player)
-  starter = starter_of(@gatherings.get(name) else fail Refusal.already_started)
-  if starter != player { fail Refusal.only_starter_seats_robots(starter) }
-  name
-}
-
-fn Lobby.add_robot(edit self, edit tx: Tx, player: Str) {
-  name = @gathering_led_by(player)
-  if @is_full(name) { fail Refusal.game_full }
-
-  robot = robot_names[@gatherings.at(name).count(is_robot)]
-  @admit(robot, name)
-  @announce_join(edit tx, name, sender: player, newcomer: robot)
-}
-
-fn Lobby.remove_robot(edit self, edit tx: Tx, player: Str) {
-  name = @gathering_led_by(player)
-  at = @gatherings.at(name).find_last_where(is_robot) else fail Refusal.no_robot
-  robot = @gatherings.at_to_edit(name).remove(at)
-  @announce(edit tx, name, Chatter { sender: player, text: report.leave_notice(robot) })
-}
-
-fn Lobby.start(edit self, edit tx: Tx, player: Str) {
-  name = @game_name_of(player)
-  players = @gatherings.get(name) else fail Refusal.already_started
-  if players.size < min_players { fail Refusal.too_few_players }
-  if starter_of(players) != player { fail Refusal.only_starter(starter_of(players)) }
-
-  @games.put(name, Game(players, Random.bytes(8).load_le64(0)))
-  @gatherings.remove(name)
-  @open_round(edit tx, name)
-}
 
 fn Lobby.open_round(edit self, edit tx: Tx, name: Str) {
   claim @games.has(name) and spares_other_games(old self, name, self)
@@ -437,22 +279,6 @@ fn Lobby.withdraw(edit self, edit tx: Tx, player: Str, name: Str) {
     @leave_gathering(edit tx, player, name)
   } else {
     @leave_running_game(edit tx, player, name)
-  }
-}
-
-fn Lobby.leave_gathering(edit self, edit tx: Tx, player: Str, name: Str) {
-  @visits.at_to_edit(player).game_name = none
-  edit players = @gatherings.at_to_edit(name)
-  was_starter = starter_of(players) == player
-  players.retain(other => other != player)
-  if players.all(is_robot) {
-    @gatherings.remove(name)
-  } else if was_starter {
-    new_starter = starter_of(players)
-    text = report.handover_notice(player, new_starter)
-    @announce(edit tx, name, Chatter { sender: player, text, new_starter })
-  } else {
-    @announce(edit tx, name, Chatter { sender: player, text: report.leave_notice(player) })
   }
 }
 
