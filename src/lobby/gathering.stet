@@ -51,6 +51,10 @@ fn Lobby.announce_join(edit self, edit tx: Tx, name: Str, sender: Str, newcomer:
 }
 
 fn Lobby.leave_gathering(edit self, edit tx: Tx, player: Str, name: Str) {
+  // `withdraw` claims these too, and its proof needs them here.
+  claim crowds_out_nobody(old self, player, self)
+  claim displaces_no_starter(old self, player, self)
+
   @visits.at_to_edit(player).game_name = none
   edit players = @gatherings.at_to_edit(name)
   was_starter = starter_of(players) == player
