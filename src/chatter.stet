@@ -2,8 +2,8 @@
 // has come or gone before the start. That can be faster than others read. Its sender never misses
 // it, but for anyone else it has to pass three limits, each of which prevents a different harm.
 //
-// 1. The allowance keeps a slow reader from seeing a round too late. The network and the client can
-//    hold minutes of reading that the server counts as delivered, so the other two wouldn't notice.
+// 1. The allowance keeps a slow reader from seeing a round too late. Their computer can accept
+//    text minutes before they read it, and the other two limits don't count that.
 // 2. `max_waiting` keeps chatter from overflowing an outbox, which would cut its owner off. Their
 //    own commands can nearly fill it while their allowance is still whole.
 // 3. `max_backlog` keeps chatter from filling a socket. A send would then wait, with the player's

@@ -202,8 +202,10 @@ pub fn Game.play_round(edit self) -> List<Move> {
     is_carried_over(seat, @seats[if i == 0 { @seats.size - 1 } else { i - 1 }])
   }
 
+  // This follows from `is_carried_over`. The lobby's proof that a leader in round 24 wins needs it
+  // in this form, which doesn't mention where a seat has moved to.
   claim all_seated(old @seats, @seats) and all_seated(@seats, old @seats)
-  claim every seat in @seats { not seat.has_plan() }
+
   claim @is_over() or is_stocked(@railway)
 
   var moves = List<Move>()

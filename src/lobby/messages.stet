@@ -3,7 +3,7 @@ part of lobby
 
 pub const output_added = tasks.Notify.new()
 
-// Replies and news both go through here, so a player sees them in the order that they happened.
+// Replies and news share one outbox, so a player sees them in the order that they happened.
 pub fn Lobby.tell(edit self, edit tx: Tx, player: Str, message: Str) {
   claim every other: Text {
     view_of(self, other)
@@ -31,14 +31,12 @@ fn Lobby.tell_all(edit self, edit tx: Tx, name: Str, message: Str) {
 
 // Tells a line of chatter to its sender, and offers it to the game's other people.
 fn Lobby.announce(edit self, edit tx: Tx, name: Str, line: Chatter) {
-  claim crowds_out_nobody(old self, line.sender, self)
   claim any Clock.monotonic returned now {
     offers_just(old self, (old self).people_in(name), line, now, self)
   }
 
-  claim every other: Text {
-    (old self).people_in(name).has(other) or view_of(self, other) == view_of(old self, other)
-  }
+  // Callers' proofs rely on this. It follows from `offers_just`, but only by induction.
+  claim crowds_out_nobody(old self, line.sender, self)
 
   now = Clock.monotonic()
   people = @people_in(name)

@@ -18,6 +18,7 @@ fn Lobby.open_round(edit self, edit tx: Tx, name: Str) {
 fn Lobby.situation(self, name: Str) -> Text { report.situation(@games.at(name), @time_left(name)) }
 
 fn Lobby.submit(edit self, edit tx: Tx, player: Str, plan: Plan, round: Round?) {
+  // `obey` claims these too, and its proof relies on them here.
   claim if succeeds { reveals_only_readiness(old self, player, self) }
   claim if succeeds { only_stores(old self, player, plan, self) }
 

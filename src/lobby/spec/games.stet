@@ -5,6 +5,13 @@ spec fn game_of(lobby: Lobby, player: Str) -> Game? {
   lobby.games.get(try lobby.visits.get(player)?.game_name)
 }
 
+spec fn changes_no_game(before: Lobby, after: Lobby) -> Bool {
+  identical(
+    (after.gatherings, after.games, after.deadlines),
+    (before.gatherings, before.games, before.deadlines),
+  )
+}
+
 spec fn spares_other_games(before: Lobby, name: Str, after: Lobby) -> Bool {
   every other: Text {
     if other != name {

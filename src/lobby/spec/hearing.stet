@@ -3,10 +3,7 @@ part of lobby
 
 // Whether a speaker has changed no game, cut nobody off, and reached nobody outside their own game.
 pub spec fn only_talks(before: Lobby, speaker: Str, after: Lobby) -> Bool {
-  identical(
-    (after.gatherings, after.games, after.deadlines),
-    (before.gatherings, before.games, before.deadlines),
-  )
+  changes_no_game(before, after)
     and crowds_out_nobody(before, speaker, after)
     and every other: Text {
       company_of(before, speaker).has(other) or view_of(after, other) == view_of(before, other)

@@ -5,13 +5,9 @@ part of lobby
 // Whether all that has changed is this player's own messages. People try the orders that they're
 // about to send, so those are secret too.
 pub spec fn goes_unnoticed(before: Lobby, player: Str, after: Lobby) -> Bool {
-  identical(
-    (after.gatherings, after.games, after.deadlines),
-    (before.gatherings, before.games, before.deadlines),
-  )
-    and every rival: Text {
-      rival == player or view_of(after, rival) == view_of(before, rival)
-    }
+  changes_no_game(before, after) and every rival: Text {
+    rival == player or view_of(after, rival) == view_of(before, rival)
+  }
 }
 
 // Unless a player's orders complete the round, this says exactly what everyone else is told. It
