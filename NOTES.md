@@ -26,7 +26,7 @@ These are the ones that neither SPEC.md nor README.md gives.
 - A name, for a person or a game, is 1 to 16 letters or digits, and case is ignored. A person's name is theirs until they disconnect.
 - A bad name, a line over 256 bytes in place of one, or a minute's silence before giving one ends the connection. Someone who has a name may pause for any time, even in the middle of a line.
 - After the name, a line over 256 bytes, not counting its ending, is refused once, without waiting for its end. No part of it is obeyed, and news still arrives while it's unfinished.
-- A person is disconnected if over 64 KB of messages are waiting, or if their client stops accepting them for a minute.
+- A person is disconnected if their client stops accepting messages for a minute.
 - Someone whose connection drops has left their game, and can't come back to it.
 - Stopping the server decides no game. From then on, a lost connection doesn't count as leaving, and no round runs out of time.
 
@@ -45,7 +45,7 @@ These are the ones that neither SPEC.md nor README.md gives.
 - `siding` with no number does nothing if no siding lies ahead. With a number, it then acts as `go`.
 
 ### Rounds
-- Rivals are told that a person is ready, but not that they've replaced their orders.
+- Rivals aren't told when someone replaces their orders.
 - Orders that name the open round are the same as bare orders. Those that name another don't count as sending orders, and rivals hear nothing of them.
 - A line whose first word is `round`, or `round:`, is refused for the first of these that applies: no number from 1 to 24 and colon, badly written orders, being in no game, a game that hasn't started, and the wrong round.
 - A game that starts with two or more people keeps its clock, whoever leaves. Someone who has sent nothing when time is up waits three times.

@@ -1,35 +1,109 @@
 # Switchback Railway
 
-A programming game for two to four players, on a zigzag mountain line. Robots can take seats, so one person can play alone. Each round, everyone secretly sends three orders for their train. The server interleaves them, halts trains that conflict, and pays for wagons that reach their villages. Whoever has earned the most after 24 rounds wins.
+Switchback Railway is a programming game for two to four players, and this is its server. Players connect with any line-by-line client, such as `nc`. Robots can take seats, so one person can play alone.
 
-## Running it
+Each player runs a short train on a mountain line, which climbs by running into a dead end and backing out onto the next slope. In each round, everyone secretly sends three orders. The server interleaves them, halts trains that conflict, and pays for wagons that reach their villages. Whoever has earned the most soles after 24 rounds wins.
+
+## Your first game
+
+Build the server with the Stet toolchain, and start it from this folder:
 
     stet build
     tmp/main --listen 127.0.0.1:9000
 
-Players connect with any line-by-line client, such as `nc 127.0.0.1 9000`. They have two minutes for each round's orders, which `--round-time 45s` changes. A game that starts with just one person has no clock. Games are kept only in memory, and there are no passwords.
+It prints `listening on 127.0.0.1:9000`, and runs until you press Ctrl-C. Connect to it from a second terminal:
 
-## Playing
+    nc 127.0.0.1 9000
 
-Type your name, and then `join andes`, or any other name for a game. Once a friend has joined it too, or you've typed `add robot`, type `start`. Anyone may join, but only the person who has been in the game longest can start it. If they go quiet, leave and open another. `help` has all the commands.
+Below, `>` marks each line that you type, and isn't typed itself. Give your name, open a game, add a robot, and start.
 
 ```
+Welcome to the Switchback Railway. What's your name?
+> ann
+Hello, ann. Type help for the rules, or join NAME to join or open a game.
+> join andes
+ann joined andes, which now has ann. Waiting for another player. Type add robot to play the computer.
+> add robot
+robot-1 joined andes, which now has ann, robot-1. ann can type start to begin.
+> start
+
           1   2   3   4   5   6   7   8   9  10  11  12  13  14  15  16  17
                                     /--- (b) ---\
 Espinar                 /--- --- ---+--- --- ---+--- --- ---|
-            |--- --- ---+           /--- --- ---\
+            |--- --- ---+           /--- (b) ---\
 Dorada                  \--- --- ---+[c]=[2> ---+--- --- ---\
-                                    /--- (d) ---\           +--- --- --- ---|
+                                    /--- --- ---\           +--- --- --- ---|
 Chicla                  /--- --- ---+--- --- ---+--- --- ---/
-        |--- --- --- ---+           /--- (d) ---\
+        |--- --- --- ---+           /--- (a) ---\
 Belen                   \--- --- ---+--- <1]=[c]+--- --- ---\
-                                    /--- (c) ---\           +--- --- ---|
+                                    /--- (b) ---\           +--- --- ---|
 Arani                   |--- --- ---+--- --- ---+--- --- ---/
+
+ann has 0 soles, and <1]=[c] on the Belen slope, with a wagon for Chicla (20)
+robot-1 has 0 soles, and [c]=[2> on the Dorada slope, with a wagon for Chicla (20)
+Espinar siding, column 9: a wagon for Belen (40)
+Belen siding, column 9: a wagon for Arani (20)
+Dorada siding, column 9: a wagon for Belen (30)
+Arani siding, column 9: a wagon for Belen (20)
+
+Round 1 of 24: ann, then robot-1. Take your time.
 ```
 
-Each `---` is a length of track. `<1]=[c]` is engine 1, heading west with a wagon for Chicla, and `(d)` is a loose wagon for Dorada. A village covers columns 8 to 10 of its slope, on both the main line and the siding above it.
+Each `---` is a length of track. Your train is `<1]=[c]`, which is engine 1, heading west with a wagon for Chicla. `(b)` is a loose wagon for Belen, and the list gives each wagon's fare. A village covers columns 8 to 10 of its slope, on both the main line and the siding above it.
 
-Train 1 can send `go, switch, go 6`. It runs into the dead end, sets the points for Chicla, and backs up that slope with the wagon leading. Next round, `drop front, wait, wait` earns 20 soles. To see all that beforehand, type `try go, switch, go 6, drop front`.
+The four loose wagons are random, so yours will have other places, villages and fares. Everything else is the same in each game, until the robot has delivered its first wagon.
+
+Now run into the dead end, set the points for Chicla, and back six lengths up that slope, with your wagon leading. From here on, `...` stands for lines of the board that aren't shown.
+
+```
+> go, switch, go 6
+Your orders for round 1: go, switch, go 6
+ann is ready.
+
+Round 1 ran:
+  ann: go - ran 8, halted by the buffers
+  robot-1: go 8 - ran 8
+  ann: switch - set for the Chicla slope
+  robot-1: switch - set for the Chicla slope
+  ann: go 6 - ran 6
+  robot-1: go 6 - ran 6
+
+...
+Chicla                  /--- --- [1]=[c> --- <c]=[2] --- ---/
+...
+Round 2 of 24: robot-1, then ann. Take your time.
+```
+
+Your wagon is now in its village, so drop it, and you're paid. The robot's second and third orders may differ, since they depend on the loose wagons.
+
+```
+> drop front, wait, wait
+Your orders for round 2: drop front, wait, wait
+ann is ready.
+
+Round 2 ran:
+  robot-1: drop front - DELIVERED to Chicla for 20 soles
+  ann: drop front - DELIVERED to Chicla for 20 soles
+  robot-1: go 1 - ran 1
+  ann: wait - stood still
+  robot-1: wait - stood still
+  ann: wait - stood still
+
+...
+ann has 20 soles, and [1> on the Chicla slope, with no wagons
+...
+Round 3 of 24: ann, then robot-1. Take your time.
+```
+
+To earn more, collect a loose wagon and haul it to its village. You can see what any orders would do before you send them, as in `try reverse, go, switch`. Type `help` for all the commands, or `quit` to disconnect.
+
+## Playing with friends
+
+Everyone connects to the same server and types `join andes`, or any other name for a game. For friends on other computers, give `--listen` an address that they can reach. Anyone may join, but only the person who has been in the game longest can start it. If they go quiet, leave and open another.
+
+Players have two minutes for each round's orders, which an option such as `--round-time 45s` changes. A game that starts with just one person has no clock.
+
+## Orders
 
 | Order | What it does |
 |-|-|
@@ -56,7 +130,7 @@ Type `say I'll back out`, and each person in your game, you included, is told `a
 - Each line of chatter spends its bytes, line feed included. A line that doesn't fit is skipped whole, for you alone, and spends nothing.
 - Nothing else is counted or skipped by the allowance. Nor is the notice that makes a game yours to start.
 
-Someone who has fallen tens of kilobytes behind in reading also misses chatter until they catch up, and even that notice. They can still start the game, and they still get every round's report.
+Someone who has fallen tens of kilobytes behind in reading also misses chatter until they catch up, and even that notice. They can still start the game, and they still get every round's report. The server can see how far behind a client's socket is only on Linux or macOS, but the allowance applies everywhere.
 
 Nobody is told of anything that's missed, and no command is refused for coming too often.
 
@@ -73,10 +147,12 @@ These are its average earnings in soles, beside one person who joined first and 
 | A lone robot | 222 | 221 | 180 |
 | Three robots | 113, 109 and 104 | 105, 110 and 107 | 85 each |
 
-With a hundred games of three robots being played at once, the slowest reply took about 0.2 seconds. To keep it so, a robot's search is limited, and can miss a fare that takes a lot of shunting. Robots can also keep getting in each other's way: about 2 in 100 of those three-robot games had ten rounds in a row with no delivery.
+With a hundred games of three robots being played at once, every reply has to come within two seconds, and the slowest took about 0.2. To keep it so, a robot's search is limited, and can miss a fare that takes a lot of shunting. Robots can also keep getting in each other's way: about 2 in 100 of those three-robot games had ten rounds in a row with no delivery.
 
 ## Other limits
 
+- Games are kept only in memory, and there are no passwords.
+- The server queues up to 64 KB of messages for you, and cuts you off if that overflows.
 - A long remark may wrap on a narrow screen, and look like news.
 - Silent players can keep the server full.
 - A name stays taken until a lost connection is noticed.
@@ -84,72 +160,44 @@ With a hundred games of three robots being played at once, the slowest reply too
 - Robots can jam each other until the game ends.
 - A robot that gives way may leave a wagon on the single line, where it blocks the track until someone collects it.
 
-## What's proved, and what's tested
+## What's proved
 
-Two gaps apply throughout:
-- **Who is in which game is only tested,** against a plain model on random visits. That includes your being out of a game once you leave, disconnect or miss three rounds, and so hearing no more of it.
-- **The proofs about messages stop at your queue,** where the server holds up to 64 KB for you, and cuts you off if that overflows. Sending them from there is only tested. So is that others can't cut you off or make you late if you read 1 KB a second: the tests draw floods of any commands, and play whole games through a slow client.
+`stet prove --thorough` proves these for every input.
 
-**On the line,** it's proved for every sequence of orders that:
-- No two vehicles share a length of track, and no train runs past the buffers. A slope's two lanes part only in its village, and two slopes meet only in their dead end.
-- Only `go` and `siding` move a train. It covers only clear track, never hops between lanes, and stops short only if the next length isn't clear.
-- A train changes slopes exactly when it's told to while all of it is in a dead end, and then it's on that dead end's other slope.
-- A train's vehicles keep their order. A wagon comes or goes only at the end that the order named, and no order changes anyone else's train.
-- `collect` takes the loose wagon that touches that end, and the siding's if there are two. `drop` uncouples the wagon at that end, which stays where it stood unless it's delivered. When an engine is taken off, its wagons stay where they stood.
-- Each train has one engine. Each wagon is in just one train, or is loose, or was delivered once.
-- Dropping a wagon in its own village earns its fare for that train, and no other order earns anything.
-
-The lengths of the slopes and dead ends are only tested. So are the lane and the distance that an order asks for, which way a train faces after `reverse` or `switch`, and which obstacle is named.
-
-**In a game,** it's proved that:
-- Each player has a train of their own. A round runs everyone's latest orders on their own trains, once each and interleaved, with three waits for a player who sent none. Then the first move passes on.
-- A round that a player sent orders for sets their count of missed rounds back to 0, and any other adds one.
-- At the start, and as each round but the last ends, at least four wagons are loose or no siding is empty. That's before absent players are put out, which can empty a siding.
-- A game ends only after 24 rounds, or once fewer than two players remain, or only robots do. The winners are those remaining players who have earned the most.
-- If you're in the game when round 24 runs, and nobody in it has earned more, you win or tie. That you're sent the final board and the result is only tested.
-- No orders can make a round run for ever.
-
-Where trains start, where new wagons are bound, and their fares are only tested.
-
-**Of time and commands,** it's proved that:
-- A game that starts with two or more people keeps its clock to the end. Any other game has no deadlines.
-- With a clock, each round has a deadline, and nothing that a player does moves it. When the timer finds that it has passed, the round runs.
-- A round never waits once it has every remaining person's orders, and no command or disconnection runs it sooner.
-- A well-formed command is refused exactly when it doesn't apply, as when a game is full or hasn't started, someone else is its starter, or orders name a round that isn't open. A refusal changes no game and nobody's seat or orders, and nobody else hears of it.
-- Orders that name a round are kept only while that round is open, and no orders outlast their round. Reading the round's number from the line is only tested.
-- Once a game is yours to start, nobody else can start it or take it over. That it passes to the person who joined next is only tested.
-- Someone who isn't in a running game can't overflow your queue by disconnecting, or by any command other than `start`.
-
-It's only tested that a round lasts the time that was set, that the timer looks each second, and that stopping the server decides no game. It isn't proved that a running game's reports fit in your queue.
-
-**Of robots,** it's proved that:
-- A robot has its orders in from the moment that a round opens. Nothing that anyone then types changes them, and those are the orders that run.
-- It chooses them from the line alone. Choosing changes nothing else, and its orders run as anyone's do, so all that's proved on the line holds for robots too.
-- No game is left with only robots, before or after the start. A robot is never the starter, and no person has a robot's name.
-
-How a robot drives is only tested: that it never misses a delivery or a place to be passed within three orders, or waits against a train that three orders would clear. Those are compared with a search of every order on random lines. Also only tested are its longer routes, its averages, the time and memory that it takes, which robot is added or removed, and that none is announced as ready or put out.
-
-**Of secrecy,** it's proved that:
-- Until the round runs, sending orders tells the others only that you're ready, and replacing them tells them nothing.
-- The board, the running order and what a rival's `try` shows are the same whichever orders you sent. No refusal depends on them.
-- `try`, `map`, `games` and `help` change no game, and tell nobody else anything.
-
-It's only tested that nothing else in the server gives your orders away. The test plays a scene twice with different orders, and compares what the others are sent. Nothing checks how long a reply takes.
-
-**Of remarks,** it's proved that:
-- A remark is queued for nobody outside the speaker's game. It's queued for each person in that game, except a listener whose allowance it doesn't fit, or whose queue would then hold over 32 KB.
-- An allowance begins at 16,384 bytes. A remark that's queued for a listener spends its bytes from theirs, and one that isn't spends nothing. The speaker's own is left alone.
-- Speaking doesn't change anyone's orders, readiness, deadline or count of missed rounds, or anything else in a game. It can't overflow anyone else's queue.
-- A remark is the speaker's name, "says:" and the text, on one line. It has no control character, and none from U+2028 to U+202E or U+2066 to U+2069, so long as the name is letters and digits.
-
-Reading the text that was typed is only tested, as is the order in which people see remarks and other news. So are how an allowance refills, and which notices count as chatter.
-
-A queued remark may still not be sent. While your client has 64 KB yet to accept, chatter is dropped, so that your orders are still read. That's only tested, and works only if the server is on Linux or macOS. The allowance applies everywhere.
-
-**Everything else** is only tested: reading what's typed, drawing the map, wording messages, and the limits on names, lines and connections. So is that a line that's too long or badly written is refused at no cost to you, and that no refusal ends your connection.
+- **Trains.** No two vehicles share a length of track, and no train passes through anything. A train changes slopes only if all of it is in the dead end.
+- **Wagons.** They keep their order, and come and go only at the end that an order names. Each is in one train, is loose, or was delivered once. Dropping one in its village earns its fare, and no other order earns anything.
+- **Rounds.** Everyone's latest orders run on their own train, once each and interleaved. Orders that name a round are kept only for that round. No round waits once it has every person's orders, and nothing that a player does moves its deadline.
+- **Winning.** No winner is declared until 24 rounds have run, or too few players remain. If you're in the game when round 24 runs, and nobody in it has earned more, you win or tie.
+- **Commands.** A well-formed command is refused exactly when it doesn't apply, and a refusal changes no game. Once a game is yours to start, nobody can take it over.
+- **Secrecy.** Until the round runs, sending orders tells others only that you're ready. The board and a rival's `try` are the same whichever orders you sent.
+- **Robots.** A robot chooses its orders from the line alone, and nothing that's typed changes them. No game is left with only robots.
+- **Remarks.** A remark is one line that begins with its speaker's name and "says:". It changes no game, is queued for nobody outside the speaker's game, and can't overflow anyone else's queue.
 
 The proofs are about calls that don't panic. That a player is in the game that they act on, and that their train is on the line, is checked on every call. If such a check failed, that change would be dropped, and other games would go on.
 
+## What's only tested
+
+`stet test --thorough --scripts` tests these, and they aren't proved.
+
+- **Who is in which game** is compared with a plain model on random visits. That includes who starts it next, and your being out once you leave, disconnect or miss three rounds.
+- **Sending what's in your queue** is only tested, as is how an allowance refills. So is that no flood can cut you off or make you late if you read 1 KB a second.
+- **Reading and wording** are only tested. That covers names, commands, the map, the result and the limits on lines and connections.
+- **The details of play** are only tested, such as the lengths of the track, which way a train faces, the lane and distance that an order asks for, where trains and wagons start, and the size of fares.
+- **Timekeeping** is only tested: that a round lasts the time that was set, and that stopping the server decides no game.
+- **How a robot drives** is compared with a search of every three orders on random lines. Its longer routes, earnings, time and memory are only tested too.
+- **That nothing else gives your orders away** is tested by playing a scene twice with different orders. Nothing checks whether the time that a reply takes could.
+
 ## The code
 
-From the bottom up, in src/: `track` is the layout, `train` and `railway` are the rules, `orders` and `commands` read what's typed, `robot` chooses orders with help from `region`, and `game` plays rounds. `chart` and `report` describe a game, `lobby` is the shared state, `secrecy` states what it may reveal, `hearing` states who hears chatter, and `talk` handles a connection. test/run.stet plays a hundred games at once on the built server, test/robots.stet times a hundred with robots, and test/flood.stet floods a player who isn't keeping up.
+| In src/ | What it does |
+|-|-|
+| `track`, `train`, `railway` | Give the layout of the line, and carry out an order on it |
+| `names`, `orders`, `commands` | Read what's typed, and word the refusals |
+| `robot`, `region` | Choose a robot's orders. The parts in robot/ seek fares, give way, search and try orders |
+| `game` | Seats the players, and plays a round |
+| `chart`, `report` | Draw the map, and word the lobby's other messages |
+| `outbox`, `chatter` | Queue a person's messages, and decide who misses chatter |
+| `lobby` | Holds the shared state. The parts in lobby/ handle gatherings, rounds, deadlines and messages, and those in lobby/spec/ define the terms of its claims |
+| `talk`, `main` | Handle a connection, and run the server and its timer |
+
+A module's tests are beside it, in a .tests file. Those in src/main.tests and src/scenes/ run the whole server on a simulated network and clock, with a file for each subject. The scripts in test/ run the built server: run.stet plays a hundred games at once, robots.stet times a hundred with robots, and flood.stet checks what a player misses when she isn't keeping up.
