@@ -11,7 +11,8 @@ fn starter_of(players: [Text]) -> Text {
 }
 
 fn Lobby.list_gatherings(self) -> Text {
-  open = @gatherings.keys_where((_, players) => players.size < max_players).sorted()
+  var open = @gatherings.keys_where((_, players) => players.size < max_players)
+  open.sort()
   listed = open.first_items(max_games_listed)
   report.game_list(
     listed.map(name => report.game_listing(name, @gatherings.at(name))),
