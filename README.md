@@ -168,10 +168,10 @@ With a hundred games of three robots being played at once, every reply has to co
 - **Wagons.** They keep their order, and come and go only at the end that an order names. Each is in one train, is loose, or was delivered once. Dropping one in its village earns its fare, and no other order earns anything.
 - **Rounds.** Everyone's latest orders run on their own train, once each and interleaved. Orders that name a round are kept only for that round. No round waits once it has every person's orders, and nothing that a player does moves its deadline.
 - **Winning.** No winner is declared until 24 rounds have run, or too few players remain. If you're in the game when round 24 runs, and nobody in it has earned more, you win or tie.
-- **Commands.** A well-formed command is refused exactly when it doesn't apply, and a refusal changes no game. Once a game is yours to start, nobody can take it over.
-- **Secrecy.** Until the round runs, sending orders tells others only that you're ready. The board and a rival's `try` are the same whichever orders you sent.
+- **Commands.** A well-formed command is refused exactly when it doesn't apply. A refusal changes no game, and nobody else hears of it. Once a game is yours to start, nobody can take it over.
+- **Secrecy.** Until the round runs, sending orders tells others only that you're ready. The board and a rival's `try` are the same whichever orders you sent, and nobody hears of your own `try`.
 - **Robots.** A robot chooses its orders from the line alone, and nothing that's typed changes them. No game is left with only robots.
-- **Remarks.** A remark is one line that begins with its speaker's name and "says:". It changes no game, is queued for nobody outside the speaker's game, and can't overflow anyone else's queue.
+- **Remarks.** Given a name of letters and digits, a remark is one line that begins with that name and "says:". It changes no game, is queued for nobody outside the speaker's game, and can't overflow anyone else's queue.
 
 The proofs are about calls that don't panic. That a player is in the game that they act on, and that their train is on the line, is checked on every call. If such a check failed, that change would be dropped, and other games would go on.
 
